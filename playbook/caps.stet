@@ -1,0 +1,38 @@
+// Money caps, and how they compare.
+
+pub type Amount = Decimal(2)
+pub type Money = Amount where it >= 0
+
+pub type Cap =
+  | amount(Money)
+  | months_of_fees(u32)
+  | percent_of_fees(u32)  // of a year's fees
+  | greater_of(Cap, Cap)
+  | lesser_of(Cap, Cap)
+  | unlimited
+
+// A twelfth or a hundredth of a year's fees needn't be a whole number of cents, but it's always a
+// whole number of 300ths of a cent. Caps are measured in those parts, so nothing is ever rounded.
+const parts_per_cent = 300
+
+// This is more than any other cap can be worth, which is under 2^100 parts.
+const unlimited_worth: i128 = 1 << 100
+
+pub type Worth = i128 where 0 <= it <= unlimited_worth
+
+// Returns the cap's size, in a form that can be compared with any other's.
+pub fn Cap.worth(self, annual_fees: Money) -> Worth {
+  fees = i128(annual_fees.units)
+  match self {
+    :amount(money) => i128(money.units) * parts_per_cent
+    :months_of_fees(months) => fees * months * (parts_per_cent / 12)
+    :percent_of_fees(percent) => fees * percent * (parts_per_cent / 100)
+    :greater_of(a, b) => max(a.worth(annual_fees), b.worth(annual_fees))
+    :lesser_of(a, b) => min(a.worth(annual_fees), b.worth(annual_fees))
+    :unlimited => unlimited_worth
+  }
+}
+
+pub fn Cap.is_at_most(self, other: Cap, annual_fees: Money) -> Bool {
+  @worth(annual_fees) <= other.worth(annual_fees)
+}

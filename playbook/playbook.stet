@@ -1,0 +1,12 @@
+// Judges a proposed contract against a client's playbook of acceptable terms.
+
+pub module
+
+import ./caps
+
+pub type Worth = caps.Worth
+
+pub type Amount = caps.Amount
+
+pub type Money = caps.Money
+pub type Cap = caps.Cap
