@@ -3,10 +3,12 @@
 pub module
 
 import ./caps
-
-pub type Worth = caps.Worth
+import ./periods
 
 pub type Amount = caps.Amount
-
 pub type Money = caps.Money
 pub type Cap = caps.Cap
+pub type Worth = caps.Worth
+
+pub type Period = periods.Period
+pub type Span = periods.Span
