@@ -3,6 +3,7 @@
 pub module
 
 import ./caps
+import ./deals
 import ./periods
 
 pub type Amount = caps.Amount
@@ -12,3 +13,10 @@ pub type Worth = caps.Worth
 
 pub type Period = periods.Period
 pub type Span = periods.Span
+
+pub type Term = deals.Term
+pub type Kind = deals.Kind
+pub type Document = deals.Document
+pub type Deal = deals.Deal
+pub type Effective = deals.Effective
+pub type Source = deals.Source
