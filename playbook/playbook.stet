@@ -4,7 +4,9 @@ pub module
 
 import ./caps
 import ./deals
+import ./limits
 import ./periods
+import ./positions
 
 pub type Amount = caps.Amount
 pub type Money = caps.Money
@@ -20,3 +22,16 @@ pub type Document = deals.Document
 pub type Deal = deals.Deal
 pub type Effective = deals.Effective
 pub type Source = deals.Source
+
+pub type Basis = limits.Basis
+pub type CapRange = limits.CapRange
+pub type PeriodRange = limits.PeriodRange
+pub type Limits = limits.Limits
+
+pub type Fallback = positions.Fallback
+pub type Rule = positions.Rule
+pub type Combination = positions.Combination
+pub type Draft = positions.Draft
+pub type Concession = positions.Concession
+pub type Playbook = positions.Playbook
+pub type PlaybookError = positions.PlaybookError

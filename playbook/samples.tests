@@ -1,6 +1,8 @@
 // Short ways to write the tests' deals and playbooks.
 
 import ./deals { Deal, Document, Term }
+import ./limits { CapRange, Limits, PeriodRange }
+import ./positions { Draft, Fallback, Rule }
 
 pub fn days(count: u32) -> Term { :period(:days(count)) }
 
@@ -10,4 +12,47 @@ pub fn document(name: Str, terms: [(Text, Term)]) -> Document {
 
 pub fn deal_of(take ranks: List<List<Document>>) -> Deal {
   Deal { currency: "USD", annual_fees: 120_000, ranks }
+}
+
+pub fn months_of_fees(count: u32) -> Term { :cap(:months_of_fees(count)) }
+
+pub fn at_least_days(count: u32) -> Limits {
+  Limits { period: PeriodRange { at_least: :days(count) } }
+}
+
+pub fn at_least_fees(months: u32) -> Limits {
+  Limits { cap: CapRange { at_least: :months_of_fees(months) } }
+}
+
+// A buyer who takes a lower cap if there's an indemnity, but not along with short notice.
+pub fn buyer() -> Draft {
+  indemnity = Limits { one_of: ["full"] }
+  protected = Map<Text, Limits>.of_pairs([("indemnity", indemnity)])
+  var rules = Map<Text, Rule>()
+  rules["cap"] = Rule {
+    preferred: at_least_fees(24),
+    fallbacks: [
+      Fallback { name: "lower", accepts: at_least_fees(12), requires: protected },
+      Fallback { name: "lowest", accepts: at_least_fees(6), requires: protected },
+    ],
+  }
+
+  rules["notice"] = Rule {
+    preferred: at_least_days(90),
+    fallbacks: [Fallback { name: "short", accepts: at_least_days(30) }],
+  }
+
+  rules["indemnity"] = Rule {
+    preferred: indemnity,
+    fallbacks: [Fallback { name: "waived", accepts: Limits { absent: true } }],
+  }
+
+  rules["exclusivity"] = Rule { preferred: Limits { absent: true }, red_line: true }
+
+  Draft {
+    currency: "USD",
+    rules,
+    never_together: [Map.of_pairs([("cap", "lower"), ("notice", "short")])],
+    ignored_topics: ["address"],
+  }
 }

@@ -1,0 +1,47 @@
+// What a client accepts for one term.
+
+import ./caps { Cap, Money }
+import ./deals { Effective }
+import ./periods { Period }
+
+// The facts that it takes to compare caps and periods.
+pub data Basis { annual_fees: Money, holidays: u8 }
+
+// Both ends of a range are included in it.
+pub data CapRange { at_least: Cap? = none, at_most: Cap? = none }
+  where at_least is not none or at_most is not none, "needs at_least or at_most"
+
+pub data PeriodRange { at_least: Period? = none, at_most: Period? = none }
+  where at_least is not none or at_most is not none, "needs at_least or at_most"
+
+// Each field allows one kind of term, and a kind that's left out isn't allowed.
+pub data Limits {
+  cap: CapRange? = none,
+  period: PeriodRange? = none,
+  one_of: List<Text> = [],
+  absent: Bool = false,
+}
+  where cap is not none or period is not none or one_of.size > 0 or absent,
+    "needs cap, period, one_of or absent"
+
+pub fn Limits.allow(self, effective: Effective, basis: Basis) -> Bool {
+  match effective {
+    :stated(:cap(cap)) => @cap is some(range) and range.has(cap, basis.annual_fees)
+    :stated(:period(period)) => @period is some(range) and range.has(period, basis.holidays)
+    :stated(:choice(choice)) => @one_of.has(choice)
+    :stated(:struck) | :unstated => @absent
+    :disputed => false
+  }
+}
+
+fn CapRange.has(self, cap: Cap, annual_fees: Money) -> Bool {
+  if @at_least is some(low) and not low.is_at_most(cap, annual_fees) { return false }
+  if @at_most is some(high) and not cap.is_at_most(high, annual_fees) { return false }
+  true
+}
+
+fn PeriodRange.has(self, period: Period, holidays: u8) -> Bool {
+  if @at_least is some(low) and not low.is_at_most(period, holidays) { return false }
+  if @at_most is some(high) and not period.is_at_most(high, holidays) { return false }
+  true
+}

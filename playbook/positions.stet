@@ -1,0 +1,96 @@
+// A client's playbook: its positions on each topic, and the concessions that it won't combine.
+
+import ./limits { Limits }
+
+// A concession, which holds only while each topic in `requires` has a term within those limits.
+pub data Fallback { name: Text, accepts: Limits, requires: Map<Text, Limits> = Map() }
+
+pub data Rule {
+  preferred: Limits,
+  fallbacks: List<Fallback> = [],  // best first
+  red_line: Bool = false,          // a term that's outside every position goes to counsel
+}
+
+// Maps each of several topics to the name of one of its fallbacks.
+pub type Combination = Map<Text, Text>
+
+// A playbook as it's written, before its names are checked.
+pub data Draft {
+  currency: Text,
+  rules: Map<Text, Rule>,
+  never_together: List<Combination> = [],
+  ignored_topics: List<Text> = [],
+  max_holidays: u8 = 0,  // the most public holidays to allow for in a period of business days
+}
+
+// A fallback, by its topic and its place among that topic's fallbacks.
+pub data Concession { topic: Text, at: Size }
+
+pub type Playbook {
+  pub readonly currency: Text,
+  pub readonly rules: Map<Text, Rule>,
+  pub readonly never_together: List<List<Concession>>,
+  pub readonly ignored_topics: Set<Text>,
+  pub readonly max_holidays: u8,
+}
+
+pub type PlaybookError =
+  | no_rule(topic: Text)
+  | no_fallback(topic: Text, name: Text)
+  | repeated_fallback(topic: Text, name: Text)
+  | protects_itself(topic: Text, name: Text)
+  | ignores_rule(topic: Text)
+  | short_combination
+
+PlaybookError is Shown {
+  fn text(self) -> Text {
+    match self {
+      :no_rule(topic) => "there's no rule for \"{topic}\""
+      :no_fallback(topic, name) => "\"{topic}\" has no fallback named \"{name}\""
+      :repeated_fallback(topic, name) => "\"{topic}\" has two fallbacks named \"{name}\""
+      :protects_itself(topic, name) => "the fallback \"{name}\" requires its own topic, \"{topic}\""
+      :ignores_rule(topic) => "\"{topic}\" has a rule, so it can't be ignored"
+      :short_combination => "each entry in never_together needs at least two topics"
+    }
+  }
+}
+
+// A misspelled name is refused, since it would quietly turn off a part of the playbook.
+pub fn Playbook.new(draft: Draft) -> Playbook fails PlaybookError {
+  for topic, rule in draft.rules { check_fallbacks(topic, rule, draft.rules) }
+  for topic in draft.ignored_topics {
+    if draft.rules.has(topic) { fail PlaybookError.ignores_rule(topic) }
+  }
+
+  Playbook {
+    currency: draft.currency,
+    rules: draft.rules,
+    never_together: draft.never_together.map(names => find_concessions(names, draft.rules)),
+    ignored_topics: Set.of(draft.ignored_topics),
+    max_holidays: draft.max_holidays,
+  }
+}
+
+fn check_fallbacks(topic: Str, rule: Rule, rules: Map<Text, Rule>) {
+  var names = Set<Text>()
+  for fallback in rule.fallbacks {
+    if names.has(fallback.name) { fail PlaybookError.repeated_fallback(topic, fallback.name) }
+    names.add(fallback.name)
+
+    for protection, _ in fallback.requires {
+      if protection == topic { fail PlaybookError.protects_itself(topic, fallback.name) }
+      if not rules.has(protection) { fail PlaybookError.no_rule(protection) }
+    }
+  }
+}
+
+fn find_concessions(names: Combination, rules: Map<Text, Rule>) -> List<Concession> {
+  if names.size < 2 { fail PlaybookError.short_combination }
+
+  names.map((topic, name) => {
+    rule = rules.get(topic) else fail PlaybookError.no_rule(topic)
+    at = rule.fallbacks.find_where(fallback => fallback.name == name)
+      else fail PlaybookError.no_fallback(topic, name)
+    Concession { topic, at }
+  })
+}
