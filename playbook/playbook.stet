@@ -2,6 +2,7 @@
 
 pub module
 
+import ./assessment
 import ./caps
 import ./deals
 import ./limits
@@ -35,3 +36,8 @@ pub type Draft = positions.Draft
 pub type Concession = positions.Concession
 pub type Playbook = positions.Playbook
 pub type PlaybookError = positions.PlaybookError
+
+pub type Standing = assessment.Standing
+pub type Finding = assessment.Finding
+pub type Referral = assessment.Referral
+pub type Assessment = assessment.Assessment

@@ -56,3 +56,13 @@ pub fn buyer() -> Draft {
     ignored_topics: ["address"],
   }
 }
+
+// A main agreement that has all that the buyer prefers, under an order form with these terms.
+pub fn ordered(terms: [(Text, Term)]) -> Deal {
+  main_terms: List<(Text, Term)> = [
+    ("cap", months_of_fees(24)),
+    ("notice", days(90)),
+    ("indemnity", :choice("full")),
+  ]
+  deal_of([[document("Order", terms)], [document("Main", main_terms)]])
+}

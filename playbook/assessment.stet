@@ -1,0 +1,111 @@
+// Tests a deal's effective terms against a playbook.
+
+import ./deals { Deal, Effective }
+import ./limits { Basis }
+import ./positions { Concession, Fallback, Playbook, Rule }
+
+// The best position that a term reaches. `at` is a place among the rule's fallbacks.
+pub type Standing =
+  | preferred
+  | fallback(at: Size)
+  | unprotected(at: Size, lacking: List<Text>)  // it would, if these protections were in force
+  | outside
+
+pub fn Standing.is_acceptable(self) -> Bool { self is :preferred | :fallback(_) }
+
+pub data Finding { topic: Text, effective: Effective, standing: Standing }
+
+// A reason for a lawyer to look at the deal.
+pub type Referral =
+  | other_currency
+  | disputed(topic: Text)
+  | red_line(topic: Text)
+  | uncovered(topic: Text)
+
+pub data Assessment {
+  findings: List<Finding>,          // one for each rule, unless the currency is another
+  clashes: List<List<Concession>>,  // the playbook's forbidden combinations that the deal has
+  referrals: List<Referral>,
+}
+
+pub fn Assessment.passes(self) -> Bool {
+  @referrals.is_empty()
+    and @clashes.is_empty()
+    and @findings.all(finding => finding.standing.is_acceptable())
+}
+
+pub fn assess(playbook: Playbook, deal: Deal) -> Assessment {
+  // There's no exchange rate to compare amounts by, so any finding about them would mislead.
+  if deal.currency != playbook.currency {
+    return Assessment { findings: [], clashes: [], referrals: [:other_currency] }
+  }
+
+  basis = basis_of(playbook, deal)
+  var findings = List<Finding>(), referrals = List<Referral>()
+  for topic, rule in playbook.rules {
+    effective = deal.effective(topic)
+    standing = standing_of(topic, rule, deal, basis)
+    if effective is :disputed {
+      referrals.push(:disputed(topic))
+    } else if rule.red_line and standing is :outside {
+      referrals.push(:red_line(topic))
+    }
+
+    findings.push(Finding { topic, effective, standing })
+  }
+
+  for topic in uncovered_topics(playbook, deal) { referrals.push(:uncovered(topic)) }
+
+  clashes = playbook.never_together.filter(
+    combination => combination.all(concession => is_conceded(concession, playbook, deal))
+  )
+  Assessment { findings, clashes, referrals }
+}
+
+pub fn basis_of(playbook: Playbook, deal: Deal) -> Basis {
+  Basis { annual_fees: deal.annual_fees, holidays: playbook.max_holidays }
+}
+
+fn standing_of(topic: Str, rule: Rule, deal: Deal, basis: Basis) -> Standing {
+  effective = deal.effective(topic)
+  if rule.preferred.allow(effective, basis) { return :preferred }
+
+  held = rule.fallbacks.find_where(
+    fallback => fallback.accepts.allow(effective, basis)
+      and lacking(fallback, deal, basis).is_empty()
+  )
+  if held is some(at) { return :fallback(at) }
+
+  at = rule.fallbacks.find_where(fallback => fallback.accepts.allow(effective, basis))
+    else return :outside
+  :unprotected(at, lacking(rule.fallbacks[at], deal, basis))
+}
+
+// Lists the protections that a fallback requires, and that aren't in force.
+fn lacking(fallback: Fallback, deal: Deal, basis: Basis) -> List<Text> {
+  var topics = List<Text>()
+  for topic, limits in fallback.requires {
+    if not limits.allow(deal.effective(topic), basis) { topics.push(topic) }
+  }
+
+  topics
+}
+
+// Going further than a concession counts as making it. Otherwise the other side could escape a
+// forbidden combination by offering less.
+fn is_conceded(concession: Concession, playbook: Playbook, deal: Deal) -> Bool {
+  rule = playbook.rules[concession.topic]
+  match standing_of(concession.topic, rule, deal, basis_of(playbook, deal)) {
+    :preferred => false
+    :fallback(at) => at >= concession.at
+    :unprotected(_, _) | :outside => true
+  }
+}
+
+fn uncovered_topics(playbook: Playbook, deal: Deal) -> List<Text> {
+  deal.topics().filter(
+    topic => not playbook.rules.has(topic)
+      and not playbook.ignored_topics.has(topic)
+      and not deal.effective(topic).is_absent()
+  )
+}

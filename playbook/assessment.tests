@@ -1,0 +1,76 @@
+import ./deals { Term }
+import ./samples { at_least_days, buyer, days, document, months_of_fees, ordered }
+
+fn assess_order(terms: [(Text, Term)]) -> Assessment {
+  assess(Playbook.new(buyer()), ordered(terms))
+}
+
+fn Assessment.standing(self, topic: Str) -> Standing? {
+  @findings.first_where(finding => finding.topic == topic)?.standing
+}
+
+test "preferred terms pass" {
+  found = assess_order([])
+  expect found.passes()
+    and found.findings.map(finding => finding.standing).all(s => s is :preferred)
+}
+
+test "a good term that's overridden counts for nothing" {
+  found = assess_order([("notice", each(days(29), :struck))])
+  expect found.standing("notice") == :outside and not found.passes()
+}
+
+test "a concession passes only while its protection is in force" {
+  protected = assess_order([("cap", months_of_fees(12))])
+  expect protected.standing("cap") == :fallback(0) and protected.passes()
+
+  // The buyer would waive the indemnity, but then the lower cap has nothing to lean on.
+  bare = assess_order([("cap", months_of_fees(12)), ("indemnity", :struck)])
+  expect bare.standing("indemnity") == :fallback(0)
+  expect bare.standing("cap") == :unprotected(0, ["indemnity"]) and not bare.passes()
+}
+
+test "a later fallback holds when an earlier one lacks its protection" {
+  var draft = buyer()
+  draft.rules["cap"].fallbacks[1].requires = Map.of_pairs([("notice", at_least_days(90))])
+  deal = ordered([("cap", months_of_fees(12)), ("indemnity", :struck)])
+  found = assess(Playbook.new(draft), deal)
+  expect found.standing("cap") == :fallback(1) and found.passes()
+}
+
+test "concessions that pass alone clash together, and so do deeper ones" {
+  cap = months_of_fees(each(12, 6))
+  expect assess_order([("cap", cap)]).passes() and assess_order([("notice", days(30))]).passes()
+
+  both = assess_order([("cap", cap), ("notice", days(30))])
+  expect both.clashes.size == 1 and not both.passes()
+}
+
+test "a milder concession than the forbidden one doesn't clash" {
+  var draft = buyer()
+  draft.never_together[0]["cap"] = "lowest"
+  deal = ordered([("cap", months_of_fees(12)), ("notice", days(30))])
+  expect assess(Playbook.new(draft), deal).passes()
+}
+
+test "a disputed term is referred, and protects nothing" {
+  var deal = ordered([("cap", months_of_fees(12)), ("indemnity", :choice("full"))])
+  deal.ranks[0].push(document("Rider", [("indemnity", :struck)]))
+  found = assess(Playbook.new(buyer()), deal)
+  expect found.referrals == [:disputed("indemnity")]
+  expect found.standing("cap") == :unprotected(0, ["indemnity"])
+}
+
+test "a term beyond a red line is referred" {
+  expect assess_order([("exclusivity", days(1))]).referrals == [:red_line("exclusivity")]
+}
+
+test "a topic with no rule is referred, unless it's ignored or struck" {
+  found = assess_order([("audit", days(5)), ("address", :choice("Elm St")), ("escrow", :struck)])
+  expect found.referrals == [:uncovered("audit")] and not found.passes()
+}
+
+test "a deal in another currency isn't compared" {
+  found = assess(Playbook.new(buyer()), Deal { ..ordered([]), currency: "JPY" })
+  expect found == Assessment { findings: [], clashes: [], referrals: [:other_currency] }
+}
