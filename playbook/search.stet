@@ -1,0 +1,172 @@
+// Finds the cheapest choice of one option for each topic that meets a set of demands.
+//
+// Topics and options are numbers here. Option 0 leaves a term alone, and each later one is a step
+// further from it. The cheapest choice changes the fewest topics, and then takes the fewest steps.
+//
+// The problem is NP-hard, so this is a branch and bound. It stays quick on real playbooks because
+// it solves demands that share no topic apart, and remembers each group that it has solved.
+
+// The topic has to take one of these options, which are in rising order.
+pub data Need { topic: Size, options: List<Size> }
+
+// A way is met if all of its needs are, and a demand if any of its ways is. A way names a topic at
+// most once.
+pub type Way = List<Need>
+pub type Demand = List<Way>
+
+// Returns an option for each topic, or none if no choice meets every demand.
+pub fn cheapest(option_counts: [Size], demands: [Demand]) -> List<Size>? {
+  possible = demands.map(ways => ways.filter(way => way.all(need => not need.options.is_empty())))
+  if possible.any(ways => ways.is_empty()) { return none }
+
+  var search = Search { option_counts, change_cost: option_counts.sum() }
+  plan = try search.solve(possible, Int.max_value())
+
+  var chosen = List<Size>.filled(option_counts.size, 0)
+  for (topic, option) in plan.choices { chosen[topic] = option }
+  chosen
+}
+
+// A topic that a plan doesn't name keeps option 0.
+type Plan { cost: Int = 0, choices: List<(Size, Size)> = [] }
+
+type Known = best(Plan) | at_least(Int)
+
+type Search {
+  option_counts: List<Size>,
+  change_cost: Int,  // more than all the steps that there are, so that changes count first
+  known: Map<List<Demand>, Known> = Map(),
+}
+
+fn Search.price(self, option: Size) -> Int {
+  if option == 0 { 0 } else { @change_cost + option }
+}
+
+// Returns the cheapest plan, if it costs less than the budget.
+fn Search.solve(edit self, take demands: List<Demand>, budget: Int) -> Plan? {
+  var reserved = 0
+  groups = independent_groups(demands)
+  floors = groups.map(group => @floor(group))
+  for floor in floors { reserved += floor }
+  if reserved >= budget { return none }
+
+  var plan = Plan {}
+  for at, group in groups {
+    reserved -= floors[at]
+    part = try @solve_group(group, budget - plan.cost - reserved)
+    plan.cost += part.cost
+    plan.choices.extend(part.choices)
+  }
+
+  plan
+}
+
+fn Search.solve_group(edit self, group: List<Demand>, budget: Int) -> Plan? {
+  match @known.get(group) {
+    some(:best(plan)) => return if plan.cost < budget { plan } else { none }
+    some(:at_least(cost)) if cost >= budget => return none
+    else => {}
+  }
+
+  topic = busiest_topic(group) else return Plan {}
+  var best: Plan? = none, limit = budget
+  for option in 0..@option_counts[topic] {
+    price = @price(option)
+    rest = after_choosing(group, topic, option) else continue
+    var plan = @solve(rest, limit - price) else continue
+    plan.cost += price
+    plan.choices.push((topic, option))
+    limit = plan.cost
+    best = plan
+  }
+
+  @known[group] = if best is some(plan) { :best(plan) } else { :at_least(budget) }
+  best
+}
+
+// Returns a cost that no plan is under. Demands that can't be helped by the same change each have
+// to be paid for.
+fn Search.floor(self, demands: [Demand]) -> Int {
+  var counted = Set<Size>(), total = 0
+  for demand in demands {
+    if is_met_already(demand) { continue }
+    topics = topics_to_change(demand)
+    if topics.any(topic => counted.has(topic)) { continue }
+
+    counted.extend(topics)
+    total += demand.map(way => way.sum(need => @price(need.options[0]))).min()
+      else panic("a demand with no ways is given up at once")
+  }
+
+  total
+}
+
+fn Need.is_met_already(self) -> Bool { @options[0] == 0 }
+
+fn is_met_already(demand: Demand) -> Bool {
+  demand.any(way => way.all(need => need.is_met_already()))
+}
+
+fn topics_to_change(demand: Demand) -> List<Size> {
+  demand.flat_map(way => way.filter(need => not need.is_met_already()).map(need => need.topic))
+}
+
+// Of the topics that could help an unmet demand, returns the one that's named most, since settling
+// it is likeliest to split the group. Returns none if every demand is met.
+fn busiest_topic(demands: [Demand]) -> Size? {
+  var mentions = Map<Size, Int>(), helpful = List<Size>()
+  for demand in demands {
+    for way in demand {
+      for need in way { mentions.increment(need.topic) }
+    }
+
+    if not is_met_already(demand) { helpful.extend(topics_to_change(demand)) }
+  }
+
+  helpful.max_by(topic => mentions[topic])
+}
+
+// Returns what's left to meet once a topic takes an option, or none if a demand can't be met.
+fn after_choosing(demands: [Demand], topic: Size, option: Size) -> List<Demand>? {
+  var left = List<Demand>()
+  for demand in demands {
+    ways: Demand = demand
+      .filter(way => way.all(need => need.topic != topic or need.options.has(option)))
+      .map(way => way.filter(need => need.topic != topic))
+    if ways.is_empty() { return none }
+    if not ways.any(way => way.is_empty()) { left.push(ways) }
+  }
+
+  left
+}
+
+// Splits the demands so that no topic is in two groups, and keeps their order within each.
+fn independent_groups(take demands: List<Demand>) -> List<List<Demand>> {
+  var leaders = List<Size>.filled_by(demands.size, at => at), first_use = Map<Size, Size>()
+  for at, demand in demands {
+    for way in demand {
+      for need in way {
+        earlier = leader_of(edit leaders, first_use.get_or_insert(need.topic, at))
+        leaders[earlier] = at
+      }
+    }
+  }
+
+  var groups = Map<Size, List<Demand>>()
+  for at, demand in take demands {
+    groups.get_or_insert(leader_of(edit leaders, at), []).push(demand)
+  }
+
+  groups.values()
+}
+
+// This is a union-find's lookup, which shortens the path as it goes.
+fn leader_of(edit leaders: List<Size>, start: Size) -> Size {
+  var at = start
+  while leaders[at] != at {
+    leaders[at] = leaders[leaders[at]]
+    at = leaders[at]
+  }
+
+  at
+}
