@@ -1,0 +1,83 @@
+// The terms that a counterproposal could offer on one topic, nearest first.
+
+import ./deals { Effective, Term }
+import ./limits { Basis, Limits }
+import ./periods { Period }
+
+// `tests` has every set of limits that the playbook applies to the topic. The result leaves out a
+// term if the present one, or a nearer one, passes all the tests that it does.
+pub fn nearest_first(present: Effective, tests: [Limits], basis: Basis) -> List<Term> {
+  var offers = tests.flat_map(x => edges_of(x, basis)).map(term => Offer {
+    term,
+    distance: distance(present, term, basis),
+    passed: passed_by(:stated(term), tests, basis),
+  })
+
+  // Where distance doesn't decide, the one that passes fewer tests asks for less. A tie after that
+  // keeps the playbook's order, which has the client's preferred term first.
+  offers.sort_by(offer => (offer.distance, offer.passed.size))
+
+  var terms = List<Term>(), covered: List<Set<Size>> = [passed_by(present, tests, basis)]
+  for offer in offers {
+    if covered.any(passed => passed.has_all(offer.passed)) { continue }
+    terms.push(offer.term)
+    covered.push(offer.passed)
+  }
+
+  terms
+}
+
+type Offer { term: Term, distance: i128, passed: Set<Size> }
+
+fn passed_by(effective: Effective, tests: [Limits], basis: Basis) -> Set<Size> {
+  var passed = Set<Size>()
+  for at, limits in tests {
+    if limits.allow(effective, basis) { passed.add(at) }
+  }
+
+  passed
+}
+
+// The nearest term within any set of limits is on the edge of one of them.
+fn edges_of(limits: Limits, basis: Basis) -> List<Term> {
+  var terms = List<Term>()
+  if limits.cap is some(range) {
+    if range.at_least is some(low) { terms.push(:cap(low)) }
+    if range.at_most is some(high) { terms.push(:cap(high)) }
+  }
+
+  // The edges are also given in days, since it takes 31 days to be at least both 30 days and a
+  // month.
+  if limits.period is some(range) {
+    if range.at_least is some(low) {
+      terms.push(:period(low))
+      if in_days(low.span(basis.holidays).longest) is some(days) { terms.push(:period(days)) }
+    }
+
+    if range.at_most is some(high) {
+      terms.push(:period(high))
+      if in_days(high.span(basis.holidays).shortest) is some(days) { terms.push(:period(days)) }
+    }
+  }
+
+  for choice in limits.one_of { terms.push(:choice(choice)) }
+  if limits.absent { terms.push(:struck) }
+  terms
+}
+
+fn in_days(hours: Int) -> Period? {
+  if hours % 24 == 0 { :days(try u32.of(hours / 24)) } else { none }
+}
+
+// Moving a cap or a period is nearer than any change that can't be measured.
+fn distance(present: Effective, term: Term, basis: Basis) -> i128 {
+  match (present, term) {
+    (:stated(:cap(from)), :cap(to)) =>
+      (i128(from.worth(basis.annual_fees)) - to.worth(basis.annual_fees)).abs()
+    (:stated(:period(from)), :period(to)) => {
+      (a, b) = (from.span(basis.holidays), to.span(basis.holidays))
+      (a.shortest + a.longest - b.shortest - b.longest).abs()
+    }
+    else => i128.max_value()
+  }
+}
