@@ -21,6 +21,7 @@ pub type Referral =
   | disputed(topic: Text)
   | red_line(topic: Text)
   | uncovered(topic: Text)
+  | no_counterproposal
 
 pub data Assessment {
   findings: List<Finding>,          // one for each rule, unless the currency is another
@@ -102,7 +103,7 @@ fn is_conceded(concession: Concession, playbook: Playbook, deal: Deal) -> Bool {
   }
 }
 
-fn uncovered_topics(playbook: Playbook, deal: Deal) -> List<Text> {
+pub fn uncovered_topics(playbook: Playbook, deal: Deal) -> List<Text> {
   deal.topics().filter(
     topic => not playbook.rules.has(topic)
       and not playbook.ignored_topics.has(topic)

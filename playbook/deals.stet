@@ -99,3 +99,24 @@ pub fn Deal.sources(self, topic: Str) -> List<Source> {
 
   sources
 }
+
+pub data Change { topic: Text, term: Term }
+
+// Returns the deal with these changes in an amendment that prevails over all its documents.
+pub fn Deal.amended(self, changes: [Change]) -> Deal {
+  terms = Map.of(changes, change => (change.topic, change.term))
+  amendment = Document { name: @unused_name(), kind: :amendment, terms }
+  var ranks = copy @ranks
+  ranks.insert(0, [amendment])
+  Deal { ..self, ranks }
+}
+
+fn Deal.unused_name(self) -> Text {
+  var name = "Counterproposal", round = 1
+  while @ranks.any(rank => rank.any(document => document.name == name)) {
+    round += 1
+    name = "Counterproposal {round}"
+  }
+
+  name
+}

@@ -42,3 +42,12 @@ test "a higher document settles a dispute below it" {
 test "a deal with no documents states nothing" {
   expect deal_of([]).effective("notice") == :unstated and deal_of([[]]).topics().is_empty()
 }
+
+test "each amendment prevails, under a name of its own" {
+  deal = deal_of([[document("Main", [("notice", days(10))])]])
+    .amended([Change { topic: "notice", term: days(20) }])
+    .amended([Change { topic: "notice", term: days(30) }])
+  expect deal.effective("notice") == :stated(days(30))
+  expect deal.sources("notice").map(source => source.document)
+    == ["Counterproposal 2", "Counterproposal", "Main"]
+}

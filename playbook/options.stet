@@ -7,7 +7,7 @@ import ./periods { Period }
 // `tests` has every set of limits that the playbook applies to the topic. The result leaves out a
 // term if the present one, or a nearer one, passes all the tests that it does.
 pub fn nearest_first(present: Effective, tests: [Limits], basis: Basis) -> List<Term> {
-  var offers = tests.flat_map(x => edges_of(x, basis)).map(term => Offer {
+  var offers = tests.flat_map(limits => edges_of(limits, basis)).map(term => Offer {
     term,
     distance: distance(present, term, basis),
     passed: passed_by(:stated(term), tests, basis),

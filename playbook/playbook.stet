@@ -8,6 +8,7 @@ import ./deals
 import ./limits
 import ./periods
 import ./positions
+import ./review as reviews
 
 pub type Amount = caps.Amount
 pub type Money = caps.Money
@@ -23,6 +24,7 @@ pub type Document = deals.Document
 pub type Deal = deals.Deal
 pub type Effective = deals.Effective
 pub type Source = deals.Source
+pub type Change = deals.Change
 
 pub type Basis = limits.Basis
 pub type CapRange = limits.CapRange
@@ -41,3 +43,10 @@ pub type Standing = assessment.Standing
 pub type Finding = assessment.Finding
 pub type Referral = assessment.Referral
 pub type Assessment = assessment.Assessment
+
+pub type Verdict = reviews.Verdict
+pub type Counterproposal = reviews.Counterproposal
+pub type Review = reviews.Review
+
+// Says whether to sign the deal, negotiate or refer it to counsel, and what to propose instead.
+pub fn review(playbook: Playbook, deal: Deal) -> Review { reviews.review(playbook, deal) }

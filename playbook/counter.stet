@@ -1,0 +1,85 @@
+// Works out the nearest terms that a playbook accepts, by putting it to the search.
+
+import ./assessment { basis_of }
+import ./deals { Change, Deal, Effective, Term }
+import ./limits { Basis, Limits }
+import ./options
+import ./positions { Playbook, Rule }
+import ./search { Demand, Need, Way }
+
+// Returns the changes that leave every rule satisfied and no clash, or none if there are none.
+pub fn nearest_changes(playbook: Playbook, deal: Deal) -> List<Change>? {
+  menus = Menus.new(playbook, deal)
+
+  var demands = playbook.rules.map((topic, rule) => menus.ways(topic, rule, rule.fallbacks.size))
+  for combination in playbook.never_together {
+    // It's enough for one of the topics to do better than its concession.
+    demands.push(
+      combination.flat_map(
+        concession => menus.ways(concession.topic, playbook.rules[concession.topic], concession.at)
+      )
+    )
+  }
+
+  chosen = try search.cheapest(menus.by_topic.map((_, menu) => 1 + menu.offers.size), demands)
+
+  var changes = List<Change>()
+  for topic, menu in menus.by_topic {
+    option = chosen[menu.number]
+    if option > 0 {
+      changes.push(Change { topic, term: menu.offers[option - 1] })
+    }
+  }
+
+  changes
+}
+
+// For the search, option 0 is the present term, and the offers follow it.
+type Menu { number: Size, present: Effective, offers: List<Term> }
+
+type Menus { by_topic: Map<Text, Menu>, basis: Basis }
+
+fn Menus.new(playbook: Playbook, deal: Deal) -> Menus {
+  var tests = Map<Text, List<Limits>>()
+  for topic, rule in playbook.rules {
+    tests[topic] = [rule.preferred] + rule.fallbacks.map(fallback => fallback.accepts)
+  }
+
+  for _, rule in playbook.rules {
+    for fallback in rule.fallbacks {
+      for topic, limits in fallback.requires { _ = tests[topic].push_unique(limits) }
+    }
+  }
+
+  basis = basis_of(playbook, deal)
+  var by_topic = Map<Text, Menu>()
+  for topic, limits in tests {
+    present = deal.effective(topic)
+    offers = options.nearest_first(present, limits, basis)
+    by_topic[topic] = Menu { number: by_topic.size, present, offers }
+  }
+
+  Menus { by_topic, basis }
+}
+
+// Lists the ways to reach the preferred position, or one of the first `fallback_count` fallbacks.
+fn Menus.ways(self, topic: Str, rule: Rule, fallback_count: Size) -> Demand {
+  var ways: List<Way> = [[@need(topic, rule.preferred)]]
+  for fallback in rule.fallbacks[..fallback_count] {
+    protections = fallback.requires.map((protection, limits) => @need(protection, limits))
+    ways.push([@need(topic, fallback.accepts)] + protections)
+  }
+
+  ways
+}
+
+fn Menus.need(self, topic: Str, limits: Limits) -> Need {
+  menu = @by_topic[topic]
+  var allowed = List<Size>()
+  if limits.allow(menu.present, @basis) { allowed.push(0) }
+  for at, offer in menu.offers {
+    if limits.allow(:stated(offer), @basis) { allowed.push(at + 1) }
+  }
+
+  Need { topic: menu.number, options: allowed }
+}

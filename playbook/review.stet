@@ -1,0 +1,50 @@
+// The verdict on a deal, and the counterproposal that goes with it.
+
+import ./assessment { Assessment, assess, uncovered_topics }
+import ./counter
+import ./deals { Change, Deal }
+import ./positions { Playbook }
+
+pub type Verdict = sign | negotiate | refer
+
+pub data Counterproposal {
+  changes: List<Change>,
+  left_open: List<Text>,  // topics that the playbook doesn't cover, so that it can't settle them
+}
+
+pub fn Counterproposal.is_complete(self) -> Bool { @left_open.is_empty() }
+
+pub data Review {
+  verdict: Verdict,
+  assessment: Assessment,
+  counterproposal: Counterproposal?,  // none if no change is needed, or none would do
+}
+
+pub fn review(playbook: Playbook, deal: Deal) -> Review {
+  var assessment = assess(playbook, deal)
+  if assessment.passes() {
+    return Review { verdict: :sign, assessment, counterproposal: none }
+  }
+
+  if deal.currency != playbook.currency {
+    return Review { verdict: :refer, assessment, counterproposal: none }
+  }
+
+  changes = counter.nearest_changes(playbook, deal) else {
+    assessment.referrals.push(:no_counterproposal)
+    return Review { verdict: :refer, assessment, counterproposal: none }
+  }
+
+  proposal = Counterproposal { changes, left_open: uncovered_topics(playbook, deal) }
+
+  // The search has its own picture of the playbook, so its answer is never taken on trust.
+  if proposal.is_complete() and not assess(playbook, deal.amended(changes)).passes() {
+    panic("a complete counterproposal failed its own review")
+  }
+
+  Review {
+    verdict: if assessment.referrals.is_empty() { :negotiate } else { :refer },
+    assessment,
+    counterproposal: if changes.is_empty() { none } else { proposal },
+  }
+}

@@ -1,0 +1,76 @@
+import ./deals { Term }
+import ./limits { CapRange, Limits }
+import ./positions { Rule }
+import ./samples { buyer, days, document, months_of_fees, ordered }
+
+fn review_order(terms: [(Text, Term)]) -> Review { review(Playbook.new(buyer()), ordered(terms)) }
+
+fn Review.asks(self) -> List<(Text, Term)> {
+  proposal = @counterproposal else return []
+  proposal.changes.map(change => (change.topic, change.term))
+}
+
+test "an acceptable deal is signed as it stands" {
+  found = review_order([("cap", months_of_fees(12))])
+  expect found.verdict == :sign and found.counterproposal is none
+}
+
+test "a term moves to the nearest fallback, and no further" {
+  found = review_order([("notice", days(10))])
+  expect found.verdict == :negotiate and found.asks() == [("notice", days(30))]
+}
+
+test "a lost protection is restored, where that's the smaller request" {
+  found = review_order([("cap", months_of_fees(6)), ("indemnity", :struck)])
+  expect found.asks() == [("indemnity", :choice("full"))]
+}
+
+test "a counterproposal doesn't walk into a clash" {
+  // 30 days would do by itself, but not beside the lower cap.
+  found = review_order([("cap", months_of_fees(12)), ("notice", days(10))])
+  expect found.verdict == :negotiate and found.asks() == [("notice", days(90))]
+}
+
+test "one change that mends two faults beats two changes" {
+  found = review_order([("cap", months_of_fees(6)), ("indemnity", :struck), ("notice", days(30))])
+  expect found.asks() == [("cap", months_of_fees(24))]
+}
+
+test "counsel gets a complete counterproposal for a red line or a dispute" {
+  var deal = ordered([("exclusivity", days(365)), ("notice", days(30))])
+  deal.ranks[0].push(document("Rider", [("notice", days(45))]))
+  playbook = Playbook.new(buyer())
+  found = review(playbook, deal)
+  expect found.verdict == :refer
+    and found.asks() == [("notice", days(30)), ("exclusivity", :struck)]
+
+  proposal = found.counterproposal else panic("it has changes")
+  expect proposal.is_complete()
+    and review(playbook, deal.amended(proposal.changes)).verdict == :sign
+}
+
+test "a topic with no rule leaves the counterproposal incomplete" {
+  found = review_order([("audit", days(5)), ("notice", days(10))])
+  expect found.verdict == :refer and found.asks() == [("notice", days(30))]
+  expect found.counterproposal?.left_open == ["audit"]
+  expect review_order([("audit", days(5))]).counterproposal is none
+}
+
+test "a deal that no change mends is referred" {
+  // At these fees, 12 months is more than 100,000.
+  var draft = buyer()
+  draft.rules["deposit"] = Rule {
+    preferred: Limits {
+      cap: CapRange { at_least: :months_of_fees(12), at_most: :amount(100_000) },
+    },
+  }
+
+  found = review(Playbook.new(draft), ordered([]))
+  expect found.verdict == :refer and found.assessment.referrals == [:no_counterproposal]
+  expect found.counterproposal is none
+}
+
+test "a deal in another currency is referred with no counterproposal" {
+  found = review(Playbook.new(buyer()), Deal { ..ordered([("notice", days(1))]), currency: "EUR" })
+  expect found.verdict == :refer and found.counterproposal is none
+}
