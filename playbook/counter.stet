@@ -55,7 +55,9 @@ fn Menus.new(playbook: Playbook, deal: Deal) -> Menus {
   var by_topic = Map<Text, Menu>()
   for topic, limits in tests {
     present = deal.effective(topic)
-    offers = options.nearest_first(present, limits, basis)
+    written =
+      deal.sources(topic).filter(source => not source.is_overridden).map(source => source.term)
+    offers = options.nearest_first(present, written, limits, basis)
     by_topic[topic] = Menu { number: by_topic.size, present, offers }
   }
 

@@ -4,12 +4,19 @@ import ./deals { Effective, Term }
 import ./limits { Basis, Limits }
 import ./periods { Period }
 
-// `tests` has every set of limits that the playbook applies to the topic. The result leaves out a
-// term if the present one, or a nearer one, passes all the tests that it does.
-pub fn nearest_first(present: Effective, tests: [Limits], basis: Basis) -> List<Term> {
-  var offers = tests.flat_map(limits => edges_of(limits, basis)).map(term => Offer {
+// `written` has the terms of the documents that govern the topic, which are several if they
+// disagree. `tests` has every set of limits that the playbook applies to it. The result leaves out
+// a term if the present one, or a nearer one, passes all the tests that it does.
+pub fn nearest_first(
+  present: Effective,
+  written: [Term],
+  tests: [Limits],
+  basis: Basis,
+) -> List<Term> {
+  candidates = written + tests.flat_map(limits => edges_of(limits, basis))
+  var offers = candidates.map(term => Offer {
     term,
-    distance: distance(present, term, basis),
+    distance: written.map(from => distance(from, term, basis)).min() else unmeasured,
     passed: passed_by(:stated(term), tests, basis),
   })
 
@@ -70,14 +77,18 @@ fn in_days(hours: Int) -> Period? {
 }
 
 // Moving a cap or a period is nearer than any change that can't be measured.
-fn distance(present: Effective, term: Term, basis: Basis) -> i128 {
-  match (present, term) {
-    (:stated(:cap(from)), :cap(to)) =>
+const unmeasured = i128.max_value()
+
+fn distance(written: Term, term: Term, basis: Basis) -> i128 {
+  if written == term { return 0 }
+
+  match (written, term) {
+    (:cap(from), :cap(to)) =>
       (i128(from.worth(basis.annual_fees)) - to.worth(basis.annual_fees)).abs()
-    (:stated(:period(from)), :period(to)) => {
+    (:period(from), :period(to)) => {
       (a, b) = (from.span(basis.holidays), to.span(basis.holidays))
       (a.shortest + a.longest - b.shortest - b.longest).abs()
     }
-    else => i128.max_value()
+    else => unmeasured
   }
 }
