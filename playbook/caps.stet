@@ -1,5 +1,7 @@
 // Money caps, and how they compare.
 
+import json { Json }
+
 pub type Amount = Decimal(2)
 pub type Money = Amount where it >= 0
 
@@ -10,6 +12,8 @@ pub type Cap =
   | greater_of(Cap, Cap)
   | lesser_of(Cap, Cap)
   | unlimited
+
+pub Cap is Json
 
 // A twelfth or a hundredth of a year's fees needn't be a whole number of cents, but it's always a
 // whole number of 300ths of a cent. Caps are measured in those parts, so nothing is ever rounded.

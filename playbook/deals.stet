@@ -1,5 +1,6 @@
 // A deal's documents, and which of their terms are in force.
 
+import json { Json }
 import ./caps { Cap, Money }
 import ./periods { Period }
 
@@ -13,6 +14,10 @@ pub type Term =
 pub type Kind = main_agreement | schedule | order_form | amendment
 
 pub data Document { name: Text, kind: Kind, terms: Map<Text, Term> }
+
+pub Term is Json
+pub Kind is Json
+pub Document is Json
 
 pub data Deal {
   currency: Text,

@@ -1,5 +1,6 @@
 // What a client accepts for one term.
 
+import json { Json }
 import ./caps { Cap, Money }
 import ./deals { Effective }
 import ./periods { Period }
@@ -23,6 +24,10 @@ pub data Limits {
 }
   where cap is not none or period is not none or one_of.size > 0 or absent,
     "needs cap, period, one_of or absent"
+
+pub CapRange is Json
+pub PeriodRange is Json
+pub Limits is Json
 
 pub fn Limits.allow(self, effective: Effective, basis: Basis) -> Bool {
   match effective {

@@ -1,5 +1,7 @@
 // Notice periods, and how they compare.
 
+import json { Json }
+
 pub type Period =
   | hours(u32)
   | days(u32)
@@ -7,6 +9,8 @@ pub type Period =
   | business_days(u32)  // Monday to Friday
   | months(u32)
   | years(u32)
+
+pub Period is Json
 
 // Periods on the same scale convert exactly. Between scales, it depends on the day of the notice.
 type Scale = hours | business_days | months

@@ -2,9 +2,11 @@
 
 pub module
 
+import json
 import ./assessment
 import ./caps
 import ./deals
+import ./files
 import ./limits
 import ./periods
 import ./positions
@@ -25,6 +27,7 @@ pub type Deal = deals.Deal
 pub type Effective = deals.Effective
 pub type Source = deals.Source
 pub type Change = deals.Change
+pub type DealError = files.DealError
 
 pub type Basis = limits.Basis
 pub type CapRange = limits.CapRange
@@ -50,3 +53,12 @@ pub type Review = reviews.Review
 
 // Says whether to sign the deal, negotiate or refer it to counsel, and what to propose instead.
 pub fn review(playbook: Playbook, deal: Deal) -> Review { reviews.review(playbook, deal) }
+
+// These read and write the JSON that README.md describes.
+pub fn read_playbook(source: [u8]) -> Playbook fails json.Error | PlaybookError {
+  files.read_playbook(source)
+}
+
+pub fn read_deal(source: [u8]) -> Deal fails json.Error | DealError { files.read_deal(source) }
+
+pub fn write_deal(deal: Deal) -> Text fails TooDeep { files.write_deal(deal) }

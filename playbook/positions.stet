@@ -1,5 +1,6 @@
 // A client's playbook: its positions on each topic, and the concessions that it won't combine.
 
+import json { Json }
 import ./limits { Limits }
 
 // A concession, which holds only while each topic in `requires` has a term within those limits.
@@ -22,6 +23,10 @@ pub data Draft {
   ignored_topics: List<Text> = [],
   max_holidays: u8 = 0,  // the most public holidays to allow for in a period of business days
 }
+
+pub Fallback is Json
+pub Rule is Json
+pub Draft is Json
 
 // A fallback, by its topic and its place among that topic's fallbacks.
 pub data Concession { topic: Text, at: Size }
