@@ -40,3 +40,13 @@ pub fn Cap.worth(self, annual_fees: Money) -> Worth {
 pub fn Cap.is_at_most(self, other: Cap, annual_fees: Money) -> Bool {
   @worth(annual_fees) <= other.worth(annual_fees)
 }
+
+// What a cap comes to, for showing to a reader. `has_fraction` means a part of a cent more.
+pub data Price { cents: i128, has_fraction: Bool }
+
+// Returns none if the cap is unlimited.
+pub fn Cap.price(self, annual_fees: Money) -> Price? {
+  worth = @worth(annual_fees)
+  if worth == unlimited_worth { return none }
+  Price { cents: worth / parts_per_cent, has_fraction: worth % parts_per_cent != 0 }
+}

@@ -16,6 +16,7 @@ pub type Amount = caps.Amount
 pub type Money = caps.Money
 pub type Cap = caps.Cap
 pub type Worth = caps.Worth
+pub type Price = caps.Price
 
 pub type Period = periods.Period
 pub type Span = periods.Span
