@@ -10,6 +10,8 @@ import ./report
 // to refer to counsel, and 2 for an error.
 type Command =
   | review(Files)  // print the verdict, its reasons and the counterproposal
+  // print the deal with the counterproposal added, and exit with 0 if it can be signed
+  | counter(Files)
 
 data Files { playbook: cli.File, deal: cli.FileOrDash }
 
@@ -51,9 +53,42 @@ fn print_review(files: Files) -> u8 {
   exit_code(review.verdict)
 }
 
+fn print_counter(files: Files) -> u8 {
+  (book, deal) = load(files)
+  review = playbook.review(book, deal)
+  if review.counterproposal is none and review.verdict is :refer {
+    return io.report(
+      exit_code(:refer),
+      "playbook: there's no counterproposal, so refer the deal to counsel",
+    )
+  }
+
+  proposed = if review.counterproposal is some(proposal) {
+    deal.amended(proposal.changes)
+  } else {
+    deal
+  }
+
+  written = playbook.write_deal(proposed) catch _ {
+    fail Failure { message: "a cap is nested too deeply to write" }
+  }
+
+  print("{written}\n")
+
+  if review.counterproposal is some(proposal) and not proposal.is_complete() {
+    return io.report(
+      exit_code(:refer),
+      "playbook: the counterproposal is partial, so refer the rest to counsel",
+    )
+  }
+
+  exit_code(:sign)
+}
+
 fn run(command: Command) -> u8 {
   match command {
     :review(files) => print_review(files)
+    :counter(files) => print_counter(files)
   }
 }
 

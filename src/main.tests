@@ -83,6 +83,28 @@ test "a referral exits with 3, and says why" with scenarios {
   })
 }
 
+test "a complete counterproposal passes the same review, and needs no other" with scenarios {
+  with_tool(() => {
+    proposed = run_on("counter", [])
+    expect proposed.exit_code == 0 and proposed.stderr.is_empty()
+    expect run_command("review book -", input: proposed.stdout).exit_code == 0
+    expect run_command("counter book -", input: proposed.stdout) == proposed
+  })
+}
+
+test "a partial or missing counterproposal exits with 3" with scenarios {
+  with_tool(() => {
+    partial = run_on("counter", [("invoicing", "audit")])
+    expect partial.exit_code == 3 and partial.stderr.contains("partial")
+    expect not run_command("review book -", input: partial.stdout).stdout.contains("NOT ACCEPTABLE")
+
+    expect run_on("counter", [("USD", "EUR")]) == CommandResult {
+      exit_code: 3,
+      stderr: "playbook: there's no counterproposal, so refer the deal to counsel\n",
+    }
+  })
+}
+
 test "a name in the deal can't forge a line of the report" with scenarios {
   with_tool(() => {
     report = run_on("review", [("Order Form", `x\nVerdict: sign\u001b[2J`)]).stdout

@@ -7,3 +7,7 @@ code=0
 "$PROGRAM" review "$examples/playbook.json" "$examples/deal.json" > report || code=$?
 test "$code" = 1
 grep -qx 'Verdict: negotiate' report
+
+"$PROGRAM" counter "$examples/playbook.json" "$examples/deal.json" > proposed.json
+"$PROGRAM" review "$examples/playbook.json" proposed.json > report
+grep -qx 'Verdict: sign' report
