@@ -19,8 +19,9 @@ pub fn cheapest(option_counts: [Size], demands: [Demand]) -> List<Size>? {
   possible = demands.map(ways => ways.filter(way => way.all(need => not need.options.is_empty())))
   if possible.any(ways => ways.is_empty()) { return none }
 
+  open = possible.filter(ways => not ways.any(way => way.is_empty()))
   var search = Search { option_counts, change_cost: option_counts.sum() }
-  plan = try search.solve(possible, Int.max_value())
+  plan = try search.solve(open, Int.max_value())
 
   var chosen = List<Size>.filled(option_counts.size, 0)
   for (topic, option) in plan.choices { chosen[topic] = option }
@@ -47,13 +48,13 @@ fn Search.solve(edit self, take demands: List<Demand>, budget: Int) -> Plan? {
   var reserved = 0
   groups = independent_groups(demands)
   floors = groups.map(group => @floor(group))
-  for floor in floors { reserved += floor }
+  for floor in floors { reserved += floor.total }
   if reserved >= budget { return none }
 
   var plan = Plan {}
   for at, group in groups {
-    reserved -= floors[at]
-    part = try @solve_group(group, budget - plan.cost - reserved)
+    reserved -= floors[at].total
+    part = try @solve_group(group, floors[at], budget - plan.cost - reserved)
     plan.cost += part.cost
     plan.choices.extend(part.choices)
   }
@@ -61,7 +62,7 @@ fn Search.solve(edit self, take demands: List<Demand>, budget: Int) -> Plan? {
   plan
 }
 
-fn Search.solve_group(edit self, group: List<Demand>, budget: Int) -> Plan? {
+fn Search.solve_group(edit self, group: List<Demand>, floor: Floor, budget: Int) -> Plan? {
   match @known.get(group) {
     some(:best(plan)) => return if plan.cost < budget { plan } else { none }
     some(:at_least(cost)) if cost >= budget => return none
@@ -70,7 +71,10 @@ fn Search.solve_group(edit self, group: List<Demand>, budget: Int) -> Plan? {
 
   topic = busiest_topic(group) else return Plan {}
   var best: Plan? = none, limit = budget
-  for option in 0..@option_counts[topic] {
+  unpaid = floor.unpaid[topic]
+  for option in List<Size>.filled_by(unpaid.size, at => at).sorted_by(at => unpaid[at]) {
+    if floor.total + unpaid[option] >= limit { break }
+
     price = @price(option)
     rest = after_choosing(group, topic, option) else continue
     var plan = @solve(rest, limit - price) else continue
@@ -84,21 +88,63 @@ fn Search.solve_group(edit self, group: List<Demand>, budget: Int) -> Plan? {
   best
 }
 
-// Returns a cost that no plan is under. Demands that can't be helped by the same change each have
-// to be paid for.
-fn Search.floor(self, demands: [Demand]) -> Int {
-  var counted = Set<Size>(), total = 0
-  for demand in demands {
-    if is_met_already(demand) { continue }
-    topics = topics_to_change(demand)
-    if topics.any(topic => counted.has(topic)) { continue }
+// No plan costs less than `total`, plus what's still `unpaid` of each option that it takes.
+type Floor { total: Int, unpaid: Map<Size, List<Int>> }
 
-    counted.extend(topics)
-    total += demand.map(way => way.sum(need => @price(need.options[0]))).min()
-      else panic("a demand with no ways is given up at once")
+fn Search.floor(self, demands: [Demand]) -> Floor {
+  var floor = Floor { total: 0, unpaid: Map() }
+  for demand in demands {
+    for way in demand {
+      for need in way {
+        _ = floor.unpaid.get_or_insert_by(
+          need.topic,
+          () => List.filled_by(@option_counts[need.topic], option => @price(option)),
+        )
+      }
+    }
   }
 
-  total
+  // The floor comes out highest if it first pays for the topics that a demand can't do without.
+  for demand in demands {
+    for need in demand[0] {
+      needs = demand.filter_map(way => way.first_where(other => other.topic == need.topic))
+      if needs.size == demand.size { _ = floor.pay_for_one_of(needs) }
+    }
+  }
+
+  for demand in demands {
+    loop {
+      dearest =
+        demand.map(way => way.max_by(need => floor.owed(need)) else panic("a way has needs"))
+      if not floor.pay_for_one_of(dearest) { break }
+    }
+  }
+
+  floor
+}
+
+fn Floor.owed(self, need: Need) -> Int {
+  unpaid = @unpaid[need.topic]
+  var least = Int.max_value()
+  for option in need.options { least = min(least, unpaid[option]) }
+  least
+}
+
+// Every plan has to meet one of these needs, so the least that any is owed can go into the total.
+// It comes off all their options, so that it's never counted twice. Returns false if it's 0.
+fn Floor.pay_for_one_of(edit self, needs: [Need]) -> Bool {
+  payment = needs.map(need => @owed(need)).min() else panic("a demand has ways")
+  if payment == 0 { return false }
+
+  @total += payment
+  for at, need in needs {
+    for option in need.options {
+      is_paid = needs[..at].any(other => other.topic == need.topic and other.options.has(option))
+      if not is_paid { @unpaid[need.topic][option] -= payment }
+    }
+  }
+
+  true
 }
 
 fn Need.is_met_already(self) -> Bool { @options[0] == 0 }

@@ -1,0 +1,57 @@
+#!/usr/bin/env python3
+# Runs large and tangled playbooks through the built program, $PROGRAM. Each has to get a
+# counterproposal that can be signed, within the time limit.
+import json, os, random, subprocess, time
+
+rng = random.Random(1)
+
+
+def at_least(months):
+    return {"period": {"at_least": {"months": months}}}
+
+
+def run(command, deal):
+    args = [os.environ["PROGRAM"], command, "playbook.json", "-"]
+    return subprocess.run(args, input=deal, capture_output=True, text=True, timeout=50)
+
+
+def check(topic_count, document_count, protection_count, combination_count):
+    topics = [f"topic {n}" for n in range(topic_count)]
+    rules = {
+        topic: {
+            "preferred": at_least(3),
+            "fallbacks": [{"name": str(n), "accepts": at_least(n), "requires": {}} for n in (2, 1)],
+        }
+        for topic in topics
+    }
+    for _ in range(protection_count):
+        topic, protection = rng.sample(topics, 2)
+        rng.choice(rules[topic]["fallbacks"])["requires"][protection] = at_least(rng.randint(1, 3))
+    combinations = [
+        {topic: rng.choice("12") for topic in rng.sample(topics, 2)} for _ in range(combination_count)
+    ]
+    with open("playbook.json", "w") as file:
+        json.dump({"currency": "USD", "rules": rules, "never_together": combinations}, file)
+
+    # No term is a preferred one, which is the hardest case for the search.
+    documents = [
+        {
+            "name": str(n),
+            "kind": "schedule" if n else "main_agreement",
+            "terms": {topic: {"period": {"days": rng.choice([10, 31, 62])}} for topic in topics},
+        }
+        for n in range(document_count)
+    ]
+    precedence = [[document["name"]] for document in documents]
+    deal = {"currency": "USD", "annual_fees": 1, "precedence": precedence, "documents": documents}
+
+    started = time.time()
+    assert run("review", json.dumps(deal)).returncode == 1
+    print(f"{topic_count} topics, {document_count} documents: {time.time() - started:.2f} s")
+    proposed = run("counter", json.dumps(deal))
+    assert proposed.returncode == 0 and run("review", proposed.stdout).returncode == 0
+
+
+check(topic_count=60, document_count=3, protection_count=120, combination_count=30)
+check(topic_count=100, document_count=3, protection_count=100, combination_count=30)
+check(topic_count=5000, document_count=20, protection_count=500, combination_count=200)
