@@ -2,6 +2,7 @@
 
 import ./deals { Deal, Effective }
 import ./limits { Basis }
+import ./promises { avoids, can_be_signed, holds, is_covered, reaches }
 import ./positions { Concession, Fallback, Playbook, Rule }
 
 // The best position that a term reaches. `at` is a place among the rule's fallbacks.
@@ -36,6 +37,8 @@ pub fn Assessment.passes(self) -> Bool {
 }
 
 pub fn assess(playbook: Playbook, deal: Deal) -> Assessment {
+  claim result.passes() == can_be_signed(playbook, deal)
+
   // There's no exchange rate to compare amounts by, so any finding about them would mislead.
   if deal.currency != playbook.currency {
     return Assessment { findings: [], clashes: [], referrals: [:other_currency] }
@@ -68,6 +71,14 @@ pub fn basis_of(playbook: Playbook, deal: Deal) -> Basis {
 }
 
 fn standing_of(topic: Str, rule: Rule, deal: Deal, basis: Basis) -> Standing {
+  claim (result is :preferred) == rule.preferred.allow(deal.effective(topic), basis)
+  claim result.is_acceptable() == reaches(topic, rule, rule.fallbacks.size, deal, basis)
+  claim if result is :fallback(at) {
+    at < rule.fallbacks.size
+      and holds(topic, rule.fallbacks[at], deal, basis)
+      and not reaches(topic, rule, at, deal, basis)
+  }
+
   effective = deal.effective(topic)
   if rule.preferred.allow(effective, basis) { return :preferred }
 
@@ -84,6 +95,9 @@ fn standing_of(topic: Str, rule: Rule, deal: Deal, basis: Basis) -> Standing {
 
 // Lists the protections that a fallback requires, and that aren't in force.
 fn lacking(fallback: Fallback, deal: Deal, basis: Basis) -> List<Text> {
+  claim result.is_empty()
+    == every topic, limits in fallback.requires { limits.allow(deal.effective(topic), basis) }
+
   var topics = List<Text>()
   for topic, limits in fallback.requires {
     if not limits.allow(deal.effective(topic), basis) { topics.push(topic) }
@@ -95,6 +109,8 @@ fn lacking(fallback: Fallback, deal: Deal, basis: Basis) -> List<Text> {
 // Going further than a concession counts as making it. Otherwise the other side could escape a
 // forbidden combination by offering less.
 fn is_conceded(concession: Concession, playbook: Playbook, deal: Deal) -> Bool {
+  claim result == not avoids(concession, playbook, deal)
+
   rule = playbook.rules[concession.topic]
   match standing_of(concession.topic, rule, deal, basis_of(playbook, deal)) {
     :preferred => false
@@ -104,6 +120,8 @@ fn is_conceded(concession: Concession, playbook: Playbook, deal: Deal) -> Bool {
 }
 
 pub fn uncovered_topics(playbook: Playbook, deal: Deal) -> List<Text> {
+  claim result.is_empty() == is_covered(playbook, deal)
+
   deal.topics().filter(
     topic => not playbook.rules.has(topic)
       and not playbook.ignored_topics.has(topic)

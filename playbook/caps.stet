@@ -26,6 +26,16 @@ pub type Worth = i128 where 0 <= it <= unlimited_worth
 
 // Returns the cap's size, in a form that can be compared with any other's.
 pub fn Cap.worth(self, annual_fees: Money) -> Worth {
+  // Each is stated by multiplying out, so a rounded answer wouldn't do.
+  claim if self is :amount(money) { result == money.units * parts_per_cent }
+  claim if self is :months_of_fees(months) {
+    12 * result == months * annual_fees.units * parts_per_cent
+  }
+
+  claim if self is :percent_of_fees(percent) {
+    100 * result == percent * annual_fees.units * parts_per_cent
+  }
+
   fees = i128(annual_fees.units)
   match self {
     :amount(money) => i128(money.units) * parts_per_cent
@@ -39,6 +49,25 @@ pub fn Cap.worth(self, annual_fees: Money) -> Worth {
 
 pub fn Cap.is_at_most(self, other: Cap, annual_fees: Money) -> Bool {
   @worth(annual_fees) <= other.worth(annual_fees)
+}
+
+pub proof fn amounts_compare_to_the_cent(a: Money, b: Money, fees: Money) {
+  claim Cap.amount(a).is_at_most(:amount(b), fees) == (a.units <= b.units)
+}
+
+pub proof fn shares_of_fees_are_never_rounded(count: u32, money: Money, fees: Money) {
+  claim Cap.months_of_fees(count).is_at_most(:amount(money), fees)
+    == (count * fees.units <= 12 * money.units)
+  claim Cap.amount(money).is_at_most(:months_of_fees(count), fees)
+    == (12 * money.units <= count * fees.units)
+  claim Cap.percent_of_fees(count).is_at_most(:amount(money), fees)
+    == (count * fees.units <= 100 * money.units)
+  claim Cap.amount(money).is_at_most(:percent_of_fees(count), fees)
+    == (100 * money.units <= count * fees.units)
+}
+
+pub proof fn no_amount_is_unlimited(money: Money, fees: Money) {
+  claim not Cap.unlimited.is_at_most(:amount(money), fees)
 }
 
 // What a cap comes to, for showing to a reader. `has_fraction` means a part of a cent more.

@@ -79,14 +79,14 @@ pub fn Effective.is_absent(self) -> Bool { self is :unstated | :stated(:struck) 
 
 // Lists each topic that any document mentions, once, in order of precedence.
 pub fn Deal.topics(self) -> List<Text> {
-  var topics = Set<Text>()
-  for rank in @ranks {
-    for document in rank {
-      for topic, _ in document.terms { topics.add(topic) }
+  claim every rank in @ranks {
+    every document in rank {
+      every topic, _ in document.terms { result.has(topic) }
     }
   }
 
-  topics.keys()
+  mentioned = @ranks.flat_map(rank => rank.flat_map(document => document.terms.keys()))
+  Set.of(mentioned).keys()
 }
 
 // One document's term, for showing a reader where an effective term came from.

@@ -30,6 +30,13 @@ pub PeriodRange is Json
 pub Limits is Json
 
 pub fn Limits.allow(self, effective: Effective, basis: Basis) -> Bool {
+  claim if effective is :disputed { not result }
+  claim if effective is :unstated | :stated(:struck) { result == @absent }
+  claim if effective is :stated(:cap(:amount(offered))) and @cap is some(range) and result {
+    (if range.at_least is some(:amount(low)) { offered.units >= low.units })
+      and (if range.at_most is some(:amount(high)) { offered.units <= high.units })
+  }
+
   match effective {
     :stated(:cap(cap)) => @cap is some(range) and range.has(cap, basis.annual_fees)
     :stated(:period(period)) => @period is some(range) and range.has(period, basis.holidays)
@@ -40,6 +47,11 @@ pub fn Limits.allow(self, effective: Effective, basis: Basis) -> Bool {
 }
 
 fn CapRange.has(self, cap: Cap, annual_fees: Money) -> Bool {
+  spec worth = cap.worth(annual_fees)
+  claim result
+    == ((if @at_least is some(low) { worth >= low.worth(annual_fees) })
+      and (if @at_most is some(high) { worth <= high.worth(annual_fees) }))
+
   if @at_least is some(low) and not low.is_at_most(cap, annual_fees) { return false }
   if @at_most is some(high) and not cap.is_at_most(high, annual_fees) { return false }
   true

@@ -38,6 +38,16 @@ pub type Playbook {
   pub readonly ignored_topics: Set<Text>,
   pub readonly max_holidays: u8,
 }
+  claim every combination in @never_together {
+    every concession in combination {
+      @rules.get(concession.topic) is some(rule) and concession.at < rule.fallbacks.size
+    }
+  }
+  claim every _, rule in @rules {
+    every fallback in rule.fallbacks {
+      every topic, _ in fallback.requires { @rules.has(topic) }
+    }
+  }
 
 pub type PlaybookError =
   | no_rule(topic: Text)
@@ -62,6 +72,10 @@ PlaybookError is Shown {
 
 // A misspelled name is refused, since it would quietly turn off a part of the playbook.
 pub fn Playbook.new(draft: Draft) -> Playbook fails PlaybookError {
+  claim if succeeds {
+    identical(result.rules, draft.rules) and result.never_together.size == draft.never_together.size
+  }
+
   for topic, rule in draft.rules { check_fallbacks(topic, rule, draft.rules) }
   for topic in draft.ignored_topics {
     if draft.rules.has(topic) { fail PlaybookError.ignores_rule(topic) }
@@ -77,6 +91,12 @@ pub fn Playbook.new(draft: Draft) -> Playbook fails PlaybookError {
 }
 
 fn check_fallbacks(topic: Str, rule: Rule, rules: Map<Text, Rule>) {
+  claim if succeeds {
+    every fallback in rule.fallbacks {
+      every protection, _ in fallback.requires { rules.has(protection) }
+    }
+  }
+
   var names = Set<Text>()
   for fallback in rule.fallbacks {
     if names.has(fallback.name) { fail PlaybookError.repeated_fallback(topic, fallback.name) }

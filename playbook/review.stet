@@ -4,6 +4,7 @@ import ./assessment { Assessment, assess, uncovered_topics }
 import ./counter
 import ./deals { Change, Deal }
 import ./positions { Playbook }
+import ./promises { can_be_signed }
 
 pub type Verdict = sign | negotiate | refer
 
@@ -21,6 +22,11 @@ pub data Review {
 }
 
 pub fn review(playbook: Playbook, deal: Deal) -> Review {
+  claim (result.verdict is :sign) == can_be_signed(playbook, deal)
+  claim if result.counterproposal is some(offered) and offered.is_complete() {
+    can_be_signed(playbook, deal.amended(offered.changes))
+  }
+
   var assessment = assess(playbook, deal)
   if assessment.passes() {
     return Review { verdict: :sign, assessment, counterproposal: none }
