@@ -37,6 +37,20 @@ type Search {
   option_counts: List<Size>,
   change_cost: Int,  // more than all the steps that there are, so that changes count first
   known: Map<List<Demand>, Known> = Map(),
+  known_demands: Int = 0,
+}
+
+// Starting the cache again at this size keeps it to a few hundred megabytes. It changes no answer.
+const max_known_demands = 200_000
+
+fn Search.remember(edit self, group: List<Demand>, take known: Known) {
+  if @known_demands > max_known_demands {
+    @known = Map()
+    @known_demands = 0
+  }
+
+  @known_demands += group.size
+  @known[group] = known
 }
 
 fn Search.price(self, option: Size) -> Int {
@@ -76,7 +90,8 @@ fn Search.solve_group(edit self, group: List<Demand>, floor: Floor, budget: Int)
     if floor.total + unpaid[option] >= limit { break }
 
     price = @price(option)
-    rest = after_choosing(group, topic, option) else continue
+    affordable = floor.affordable(group, limit - floor.total - unpaid[option], topic)
+    rest = after_choosing(affordable, topic, option) else continue
     var plan = @solve(rest, limit - price) else continue
     plan.cost += price
     plan.choices.push((topic, option))
@@ -84,7 +99,7 @@ fn Search.solve_group(edit self, group: List<Demand>, floor: Floor, budget: Int)
     best = plan
   }
 
-  @known[group] = if best is some(plan) { :best(plan) } else { :at_least(budget) }
+  @remember(group, if best is some(plan) { :best(plan) } else { :at_least(budget) })
   best
 }
 
@@ -121,6 +136,25 @@ fn Search.floor(self, demands: [Demand]) -> Floor {
   }
 
   floor
+}
+
+// Drops the options of other topics that would by themselves use up the slack above the floor, and
+// the ways that depend on them.
+fn Floor.affordable(self, demands: [Demand], slack: Int, topic: Size) -> List<Demand> {
+  var left = copy demands
+  for edit demand in left {
+    for edit way in demand {
+      for edit need in way {
+        if need.topic == topic { continue }
+        unpaid = @unpaid[need.topic]
+        need.options.retain(option => unpaid[option] < slack)
+      }
+    }
+
+    demand.retain(way => way.all(need => not need.options.is_empty()))
+  }
+
+  left
 }
 
 fn Floor.owed(self, need: Need) -> Int {

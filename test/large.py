@@ -53,5 +53,5 @@ def check(topic_count, document_count, protection_count, combination_count):
 
 
 check(topic_count=60, document_count=3, protection_count=120, combination_count=30)
-check(topic_count=100, document_count=3, protection_count=100, combination_count=30)
+check(topic_count=100, document_count=3, protection_count=200, combination_count=50)
 check(topic_count=5000, document_count=20, protection_count=500, combination_count=200)
