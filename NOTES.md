@@ -3,6 +3,7 @@
 ## Open questions about the spec
 - **What makes a counterproposal the nearest?** The spec doesn't say. Here it's the one that changes the fewest terms, and among those, the one that asks the other side for the least.
 - **What goes to counsel?** The spec doesn't say. Here it's whatever the playbook can't settle: documents of equal rank that disagree, a term that the playbook doesn't cover, a term beyond a red line, a deal in another currency, and a deal that no counterproposal mends.
+- **Which days are business days?** A deal has no calendar, so they're Monday to Friday, with up to the playbook's `max_holidays` off. That defaults to 0, so a client with deadlines in business days should set it.
 
 ## Rules that must always hold
 1. A term that has been overridden never satisfies the playbook.
@@ -12,3 +13,17 @@
 5. A notice period passes only if it's good enough whichever day the notice is given.
 6. Any complete counterproposal passes the same review.
 7. I'm never told to sign a deal with a term that my playbook doesn't cover, or whose documents contradict each other.
+
+## Other rules
+- Going further than a concession counts as making it, so offering less never escapes a forbidden combination.
+- A term stands at the best position whose limits it meets and whose protections are in force. If it lacks only a protection, it hasn't crossed a red line.
+- A missing cap isn't read as an unlimited one. A missing or struck term meets only limits that say `absent`.
+- Documents of equal rank have to word a term the same way, so 2 weeks and 14 days are a dispute. A disputed term protects nothing.
+- Topics, choices, currencies and names are compared exactly, including their case.
+- Periods in hours, days and weeks convert exactly, with 24 hours to a day, and so do months and years. Any other comparison has to hold from every starting day, so 1 month is neither at least nor at most 30 days.
+- A month of fees is a twelfth of the annual fees. Counts and percentages are whole numbers below 2^32, and money is from 0 to 2^63 - 1 cents.
+- A deal file needs exactly one main agreement, and each document needs exactly one place in the order of precedence.
+- A protection has to name another topic that has a rule.
+- A counterproposal offers only the playbook's own figures, a period's equivalent in days, or a disputing document's term. On each topic, those that gain something are ranked by nearness, and "asks for the least" means the lowest total of those ranks. Moving a cap or a period is nearer than striking it.
+- A referral for a red line or a dispute still comes with a complete counterproposal. One for a topic with no rule comes with a partial one, if other terms need changing, and never strikes that topic.
+- Nothing is judged in a deal whose currency isn't the playbook's.
