@@ -50,6 +50,16 @@ Limits allow a term if any of their fields does: `"cap"` or `"period"` with `at_
 ## The library
 Copy playbook/ into a Stet project, and add `folder playbook restricted` to its package.stet. The library uses no files, clock or network. playbook/playbook.stet lists its types, which you can build yourself in place of reading JSON.
 
+To try it, make a project with `stet new DIR tool empty`, and copy playbook/ and examples/ into it. The program below reads two files, which package.stet has to allow, so replace that file's `limits` block with:
+
+```text
+limits src/main.stet
+  may read examples/playbook.json, examples/deal.json
+folder playbook restricted
+```
+
+Then put this in src/main.stet, and run `stet run` in that project:
+
 ```stet
 import io
 import playbook
