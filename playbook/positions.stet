@@ -70,10 +70,51 @@ PlaybookError is Shown {
   }
 }
 
+// These are the concessions that a combination names, with none left out and none added.
+pub spec fn stands_for(
+  concessions: [Concession],
+  names: Combination,
+  rules: Map<Text, Rule>,
+) -> Bool {
+  concessions.size == names.size and every at, entry in names.entry_list() {
+    is_named(concessions[at], entry.key, entry.value, rules)
+  }
+}
+
+// The concession is the first of the topic's fallbacks that has this name.
+pub spec fn is_named(
+  concession: Concession,
+  topic: Str,
+  name: Str,
+  rules: Map<Text, Rule>,
+) -> Bool {
+  concession.topic == topic
+    and rules.get(topic) is some(rule)
+    and rule.fallbacks.get(concession.at) is some(fallback)
+    and fallback.name == name
+    and every better in 0..concession.at { rule.fallbacks[better].name != name }
+}
+
 // A misspelled name is refused, since it would quietly turn off a part of the playbook.
 pub fn Playbook.new(draft: Draft) -> Playbook fails PlaybookError {
+  // The playbook says all that the client wrote, and nothing else.
   claim if succeeds {
-    identical(result.rules, draft.rules) and result.never_together.size == draft.never_together.size
+    result.currency == draft.currency
+      and identical(result.rules, draft.rules)
+      and result.max_holidays == draft.max_holidays
+  }
+
+  claim if succeeds {
+    every topic: Text {
+      result.ignored_topics.has(topic) == draft.ignored_topics.has(topic)
+    }
+  }
+
+  claim if succeeds {
+    result.never_together.size == draft.never_together.size
+      and every at, names in draft.never_together {
+        stands_for(result.never_together[at], names, draft.rules)
+      }
   }
 
   for topic, rule in draft.rules { check_fallbacks(topic, rule, draft.rules) }
@@ -110,6 +151,8 @@ fn check_fallbacks(topic: Str, rule: Rule, rules: Map<Text, Rule>) {
 }
 
 fn find_concessions(names: Combination, rules: Map<Text, Rule>) -> List<Concession> {
+  claim if succeeds { stands_for(result, names, rules) }
+
   if names.size < 2 { fail PlaybookError.short_combination }
 
   names.map((topic, name) => {

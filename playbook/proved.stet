@@ -1,10 +1,10 @@
 // The harms that a review must never do, each worded from the client's side. `review` says to
 // sign exactly when `can_be_signed` holds.
 
-import ./deals { Deal, Term }
+import ./deals { Deal, Effective, Term }
 import ./limits { Basis }
-import ./positions { Playbook }
-import ./promises { can_be_signed }
+import ./positions { Draft, Playbook, Rule, is_named, stands_for }
+import ./promises { avoids, can_be_signed, reaches }
 
 // The term stands in a document that no higher one overrides on this topic.
 spec fn prevails(deal: Deal, topic: Str, term: Term, at: Size) -> Bool {
@@ -51,6 +51,53 @@ pub proof fn a_struck_protection_protects_nothing(
   claim if can_be_signed(playbook, deal) {
     playbook.rules[topic].preferred.allow(deal.effective(topic), basis)
   }
+}
+
+// The term is the preferred one, or is within a fallback that's listed above the named one.
+spec fn does_better_than(name: Str, rule: Rule, effective: Effective, basis: Basis) -> Bool {
+  rule.preferred.allow(effective, basis) or any at, fallback in rule.fallbacks {
+    fallback.accepts.allow(effective, basis)
+      and every so_far in 0..=at { rule.fallbacks[so_far].name != name }
+  }
+}
+
+// Of the concessions that the client ruled out together, by name, a signed deal does better than
+// at least one.
+pub proof fn a_forbidden_combination_is_never_signed(draft: Draft, deal: Deal, at: Size) {
+  require at < draft.never_together.size
+
+  spec basis = Basis { annual_fees: deal.annual_fees, holidays: draft.max_holidays }
+  claim if Playbook.new(draft) returns playbook and can_be_signed(playbook, deal) {
+    any topic, name in draft.never_together[at] {
+      draft.rules.get(topic) is some(rule)
+        and does_better_than(name, rule, deal.effective(topic), basis)
+    }
+  }
+
+  if Playbook.new(draft) returns playbook and can_be_signed(playbook, deal) {
+    spec concessions = playbook.never_together[at]
+    if concessions.find_where(concession => avoids(concession, playbook, deal)) is some(avoided) {
+      spec named = draft.never_together[at].entry_list()[avoided]
+      prove stands_for(concessions, draft.never_together[at], draft.rules)
+      prove is_named(concessions[avoided], named.key, named.value, draft.rules)
+      spec rule = draft.rules[named.key]
+      reaching_does_better(named.key, named.value, rule, concessions[avoided].at, deal, basis)
+    }
+  }
+}
+
+proof fn reaching_does_better(
+  topic: Str,
+  name: Str,
+  rule: Rule,
+  count: Size,
+  deal: Deal,
+  basis: Basis,
+) {
+  require count <= rule.fallbacks.size, every at in 0..count { rule.fallbacks[at].name != name }
+  require reaches(topic, rule, count, deal, basis)
+
+  claim does_better_than(name, rule, deal.effective(topic), basis)
 }
 
 pub proof fn a_disputed_term_is_never_signed(playbook: Playbook, deal: Deal, topic: Text) {

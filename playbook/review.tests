@@ -1,7 +1,8 @@
 import ./deals { Term }
 import ./limits { CapRange, Limits }
-import ./positions { Rule }
-import ./samples { buyer, days, document, months_of_fees, ordered }
+import ./periods { Period }
+import ./positions { Draft, Rule }
+import ./samples { at_least, at_most, buyer, days, deal_of, document, months_of_fees, ordered }
 
 fn review_order(terms: [(Text, Term)]) -> Review { review(Playbook.new(buyer()), ordered(terms)) }
 
@@ -73,4 +74,24 @@ test "a deal that no change mends is referred" {
 test "a deal in another currency is referred with no counterproposal" {
   found = review(Playbook.new(buyer()), Deal { ..ordered([("notice", days(1))]), currency: "EUR" })
   expect found.verdict == :refer and found.counterproposal is none
+}
+
+// Reviews a deal that has only a notice period, against a playbook that has only these limits.
+fn review_notice(notice: Period, limits: Limits, max_holidays: u8) -> Review {
+  rules = Map<Text, Rule>.of_pairs([("notice", Rule { preferred: limits })])
+  playbook = Playbook.new(Draft { currency: "USD", rules, max_holidays })
+  review(playbook, deal_of([[document("Main", [("notice", :period(notice))])]]))
+}
+
+test "the playbook's holidays can take a business day past a deadline" {
+  expect review_notice(:business_days(1), at_most(:hours(72)), 0).verdict == :sign
+
+  found = review_notice(:business_days(1), at_most(:hours(72)), 1)
+  expect found.verdict == :negotiate and found.asks() == [("notice", :period(:hours(72)))]
+}
+
+test "the playbook's holidays can make a business day outlast a notice" {
+  expect review_notice(:days(3), at_least(:business_days(1)), 0).verdict == :sign
+  expect review_notice(:days(3), at_least(:business_days(1)), 1).verdict == :negotiate
+  expect review_notice(:days(4), at_least(:business_days(1)), 1).verdict == :sign
 }

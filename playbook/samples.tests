@@ -2,6 +2,7 @@
 
 import ./deals { Deal, Document, Term }
 import ./limits { CapRange, Limits, PeriodRange }
+import ./periods { Period }
 import ./positions { Draft, Fallback, Rule }
 
 pub fn days(count: u32) -> Term { :period(:days(count)) }
@@ -16,9 +17,11 @@ pub fn deal_of(take ranks: List<List<Document>>) -> Deal {
 
 pub fn months_of_fees(count: u32) -> Term { :cap(:months_of_fees(count)) }
 
-pub fn at_least_days(count: u32) -> Limits {
-  Limits { period: PeriodRange { at_least: :days(count) } }
-}
+pub fn at_least(period: Period) -> Limits { Limits { period: PeriodRange { at_least: period } } }
+
+pub fn at_most(period: Period) -> Limits { Limits { period: PeriodRange { at_most: period } } }
+
+pub fn at_least_days(count: u32) -> Limits { at_least(:days(count)) }
 
 pub fn at_least_fees(months: u32) -> Limits {
   Limits { cap: CapRange { at_least: :months_of_fees(months) } }
