@@ -24,6 +24,16 @@ const unlimited_worth: i128 = 1 << 100
 
 pub type Worth = i128 where 0 <= it <= unlimited_worth
 
+// The cap's words set no limit, whatever the fees are.
+pub spec fn has_no_limit(cap: Cap) -> Bool {
+  match cap {
+    :amount(_) | :months_of_fees(_) | :percent_of_fees(_) => false
+    :greater_of(a, b) => has_no_limit(a) or has_no_limit(b)
+    :lesser_of(a, b) => has_no_limit(a) and has_no_limit(b)
+    :unlimited => true
+  }
+}
+
 // Returns the cap's size, in a form that can be compared with any other's.
 pub fn Cap.worth(self, annual_fees: Money) -> Worth {
   // Each is stated by multiplying out, so a rounded answer wouldn't do.
@@ -35,6 +45,10 @@ pub fn Cap.worth(self, annual_fees: Money) -> Worth {
   claim if self is :percent_of_fees(percent) {
     100 * result == percent * annual_fees.units * parts_per_cent
   }
+
+  claim if self is :greater_of(a, b) { result == max(a.worth(annual_fees), b.worth(annual_fees)) }
+  claim if self is :lesser_of(a, b) { result == min(a.worth(annual_fees), b.worth(annual_fees)) }
+  claim (result == unlimited_worth) == has_no_limit(self)
 
   fees = i128(annual_fees.units)
   match self {
@@ -70,11 +84,35 @@ pub proof fn no_amount_is_unlimited(money: Money, fees: Money) {
   claim not Cap.unlimited.is_at_most(:amount(money), fees)
 }
 
+// No figure, however large, passes for an unlimited cap, and none is more than one.
+pub proof fn only_unlimited_is_unlimited(cap: Cap, fees: Money) {
+  claim Cap.unlimited.is_at_most(cap, fees) == has_no_limit(cap)
+  claim cap.is_at_most(:unlimited, fees)
+}
+
+pub proof fn either_or_caps_compare_by_their_parts(a: Cap, b: Cap, other: Cap, fees: Money) {
+  claim Cap.greater_of(a, b).is_at_most(other, fees)
+    == (a.is_at_most(other, fees) and b.is_at_most(other, fees))
+  claim other.is_at_most(:greater_of(a, b), fees)
+    == (other.is_at_most(a, fees) or other.is_at_most(b, fees))
+  claim Cap.lesser_of(a, b).is_at_most(other, fees)
+    == (a.is_at_most(other, fees) or b.is_at_most(other, fees))
+  claim other.is_at_most(:lesser_of(a, b), fees)
+    == (other.is_at_most(a, fees) and other.is_at_most(b, fees))
+}
+
 // What a cap comes to, for showing to a reader. `has_fraction` means a part of a cent more.
 pub data Price { cents: i128, has_fraction: Bool }
 
 // Returns none if the cap is unlimited.
 pub fn Cap.price(self, annual_fees: Money) -> Price? {
+  spec parts = @worth(annual_fees)
+  claim (result is none) == has_no_limit(self)
+  claim if result is some(price) {
+    price.cents * parts_per_cent <= parts < (price.cents + 1) * parts_per_cent
+      and price.has_fraction == (price.cents * parts_per_cent < parts)
+  }
+
   worth = @worth(annual_fees)
   if worth == unlimited_worth { return none }
   Price { cents: worth / parts_per_cent, has_fraction: worth % parts_per_cent != 0 }
