@@ -29,12 +29,35 @@ pub CapRange is Json
 pub PeriodRange is Json
 pub Limits is Json
 
+pub spec fn cap_is_within(cap: Cap, range: CapRange, annual_fees: Money) -> Bool {
+  (if range.at_least is some(low) { cap.worth(annual_fees) >= low.worth(annual_fees) })
+    and (if range.at_most is some(high) { cap.worth(annual_fees) <= high.worth(annual_fees) })
+}
+
+// Both ends allow for the same holidays.
+pub spec fn period_is_within(period: Period, range: PeriodRange, holidays: u8) -> Bool {
+  (if range.at_least is some(low) { low.is_at_most(period, holidays) })
+    and (if range.at_most is some(high) { period.is_at_most(high, holidays) })
+}
+
 pub fn Limits.allow(self, effective: Effective, basis: Basis) -> Bool {
   claim if effective is :disputed { not result }
   claim if effective is :unstated | :stated(:struck) { result == @absent }
   claim if effective is :stated(:cap(:amount(offered))) and @cap is some(range) and result {
     (if range.at_least is some(:amount(low)) { offered.units >= low.units })
       and (if range.at_most is some(:amount(high)) { offered.units <= high.units })
+  }
+
+  claim if effective is :stated(:choice(offered)) {
+    result == any named in @one_of { named == offered }
+  }
+
+  claim if effective is :stated(:cap(offered)) {
+    result == (@cap is some(range) and cap_is_within(offered, range, basis.annual_fees))
+  }
+
+  claim if effective is :stated(:period(offered)) {
+    result == (@period is some(range) and period_is_within(offered, range, basis.holidays))
   }
 
   match effective {
@@ -47,10 +70,7 @@ pub fn Limits.allow(self, effective: Effective, basis: Basis) -> Bool {
 }
 
 fn CapRange.has(self, cap: Cap, annual_fees: Money) -> Bool {
-  spec worth = cap.worth(annual_fees)
-  claim result
-    == ((if @at_least is some(low) { worth >= low.worth(annual_fees) })
-      and (if @at_most is some(high) { worth <= high.worth(annual_fees) }))
+  claim result == cap_is_within(cap, self, annual_fees)
 
   if @at_least is some(low) and not low.is_at_most(cap, annual_fees) { return false }
   if @at_most is some(high) and not cap.is_at_most(high, annual_fees) { return false }
@@ -58,6 +78,8 @@ fn CapRange.has(self, cap: Cap, annual_fees: Money) -> Bool {
 }
 
 fn PeriodRange.has(self, period: Period, holidays: u8) -> Bool {
+  claim result == period_is_within(period, self, holidays)
+
   if @at_least is some(low) and not low.is_at_most(period, holidays) { return false }
   if @at_most is some(high) and not period.is_at_most(high, holidays) { return false }
   true

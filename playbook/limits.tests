@@ -1,4 +1,4 @@
-import ./samples { days }
+import ./samples { at_least, at_most, days }
 
 const basis = Basis { annual_fees: 120_000, holidays: 0 }
 
@@ -18,6 +18,18 @@ test "a period has to be in range on every day" {
   expect limits.allow(:stated(days(30)), basis) and limits.allow(:stated(days(90)), basis)
   expect limits.allow(:stated(:period(:months(2))), basis)
   expect not limits.allow(:stated(:period(:months(each(1, 3)))), basis)
+}
+
+test "both ends of a period's range allow for holidays" {
+  holidays = each(0, 1, 2)
+  with_holidays = Basis { ..basis, holidays: u8(holidays) }
+
+  // From a Friday, a business day lasts 3 days and one more for each holiday.
+  longest = u32(3 + holidays)
+  expect at_least(:business_days(1)).allow(:stated(days(longest)), with_holidays)
+  expect not at_least(:business_days(1)).allow(:stated(days(longest - 1)), with_holidays)
+  expect at_most(:days(longest)).allow(:stated(:period(:business_days(1))), with_holidays)
+  expect not at_most(:days(longest - 1)).allow(:stated(:period(:business_days(1))), with_holidays)
 }
 
 test "only the kinds of term that are named are allowed" {
