@@ -1,6 +1,12 @@
 // Notice periods, and how they compare.
 
+part proofs/periods
+
 import json { Json }
+import ./calendar {
+  Notice, business_days_last, business_days_within, day_of, days_in, days_of_months, first_of,
+  holidays_within, is_dated, is_weekday, lasts, month_of,
+}
 
 pub type Period =
   | hours(u32)
@@ -47,6 +53,37 @@ pub fn Period.is_at_most(self, other: Period, holidays: u8) -> Bool {
   @span(holidays).longest <= other.span(holidays).shortest
 }
 
+// The day of the notice, and where its holidays fall, can never undo a comparison. On one scale,
+// the comparison is exact.
+pub proof fn comparisons_hold_on_every_day(
+  a: Period,
+  b: Period,
+  holidays: u8,
+  notice: Notice,
+  a_hours: Int,
+  b_hours: Int,
+) {
+  require lasts(a, notice, holidays, a_hours), lasts(b, notice, holidays, b_hours)
+
+  claim if a.is_at_most(b, holidays) { a_hours <= b_hours }
+  claim if share_a_scale(a, b) and a_hours <= b_hours { a.is_at_most(b, holidays) }
+
+  if share_a_scale(a, b) {
+    one_scale_is_exact(a, b, holidays, notice, a_hours, b_hours)
+  } else {
+    the_span_covers_every_day(a, holidays, notice, a_hours)
+    the_span_covers_every_day(b, holidays, notice, b_hours)
+  }
+}
+
+pub spec fn share_a_scale(a: Period, b: Period) -> Bool {
+  match a {
+    :hours(_) | :days(_) | :weeks(_) => b is :hours(_) | :days(_) | :weeks(_)
+    :business_days(_) => b is :business_days(_)
+    :months(_) | :years(_) => b is :months(_) | :years(_)
+  }
+}
+
 fn span_of_business_days(count: Int, holidays: u8) -> Span {
   if count == 0 { return Span { shortest: 0, longest: 0 } }
 
@@ -63,10 +100,19 @@ const months_per_cycle = 4800
 const days_per_cycle = 146_097
 
 // The day on which each month starts, for two cycles.
-const month_starts: List<Int> = List.filled_by(2 * months_per_cycle, days_before_month)
+type MonthStarts { days: List<Int> }
+  claim @days.size == 2 * months_per_cycle and every month, day in @days { day == first_of(month) }
+
+fn MonthStarts.new() -> MonthStarts {
+  MonthStarts { days: List.filled_by(2 * months_per_cycle, month => days_before_month(month)) }
+}
+
+const month_starts = MonthStarts.new()
 
 // Years are counted from March, so that a leap day comes last.
-fn days_before_month(month: Int) -> Int {
+fn days_before_month(month: Size) -> Int {
+  claim result == first_of(month) by { months_start_by_formula(month) }
+
   year = month / 12
   365 * year + year / 4 - year / 100 + year / 400 + (153 * (month % 12) + 2) / 5
 }
@@ -74,12 +120,28 @@ fn days_before_month(month: Int) -> Int {
 // Trying the first of each month is enough. A period from any other day lasts no less than the
 // shorter, and no more than the longer, of those from the two firsts around it.
 fn span_of_months(count: Int) -> Span {
+  claim if count >= 0 {
+    every start in 0..months_per_cycle { covers_months_from(start, count, result) }
+  }
+
   rest = count % months_per_cycle
-  var fewest_days = month_starts[rest], most_days = month_starts[rest]
+  var fewest_days = month_starts.days[rest], most_days = month_starts.days[rest]
   for start in 1..months_per_cycle {
-    days = month_starts[start + rest] - month_starts[start]
+    invariant every done in 0..start {
+      fewest_days <= first_of(done + rest) - first_of(done) <= most_days
+    }
+
+    days = month_starts.days[start + rest] - month_starts.days[start]
     fewest_days = min(fewest_days, days)
     most_days = max(most_days, days)
+  }
+
+  prove every start in 0..months_per_cycle {
+    if count >= 0 {
+      first_of(start + count) == first_of(start + rest) + count / months_per_cycle * days_per_cycle
+    }
+  } by {
+    the_calendar_repeats(start + rest, count / months_per_cycle)
   }
 
   cycle_days = count / months_per_cycle * days_per_cycle

@@ -1,8 +1,10 @@
 // The harms that a review must never do, each worded from the client's side. `review` says to
 // sign exactly when `can_be_signed` holds.
 
+import ./calendar { Notice, lasts }
 import ./deals { Deal, Effective, Term }
-import ./limits { Basis }
+import ./limits { Basis, Limits }
+import ./periods { Period, comparisons_hold_on_every_day }
 import ./positions { Draft, Playbook, Rule, is_named, stands_for }
 import ./promises { avoids, can_be_signed, reaches }
 
@@ -98,6 +100,29 @@ proof fn reaching_does_better(
   require reaches(topic, rule, count, deal, basis)
 
   claim does_better_than(name, rule, deal.effective(topic), basis)
+}
+
+// A period that's allowed is never shorter than `at_least` or longer than `at_most`, whichever day
+// its notice is given. That goes for a preferred term, a fallback and a protection alike.
+pub proof fn an_allowed_period_is_good_on_every_day(
+  limits: Limits,
+  basis: Basis,
+  offered: Period,
+  offered_hours: Int,
+  limit: Period,
+  limit_hours: Int,
+  notice: Notice,
+) {
+  require limits.allow(:stated(:period(offered)), basis)
+  require lasts(offered, notice, basis.holidays, offered_hours)
+  require lasts(limit, notice, basis.holidays, limit_hours)
+
+  claim limits.period is some(range)
+    and (if range.at_least == limit { offered_hours >= limit_hours })
+    and (if range.at_most == limit { offered_hours <= limit_hours })
+
+  comparisons_hold_on_every_day(limit, offered, basis.holidays, notice, limit_hours, offered_hours)
+  comparisons_hold_on_every_day(offered, limit, basis.holidays, notice, offered_hours, limit_hours)
 }
 
 pub proof fn a_disputed_term_is_never_signed(playbook: Playbook, deal: Deal, topic: Text) {
