@@ -34,12 +34,46 @@ DealError is Shown {
   }
 }
 
+// The file has the deal's currency and fees, and ranks the same documents in the same way. Reading
+// and writing both keep to this, so neither can settle a dispute or undo an override.
+spec fn is_file_of(deal: Deal, file: DealFile) -> Bool {
+  file.currency == deal.currency
+    and file.annual_fees == deal.annual_fees
+    and is_ranked_by(file.precedence, deal.ranks)
+    and are_the_same_documents(file.documents, deal.ranks)
+}
+
+spec fn is_ranked_by(precedence: [List<Text>], ranks: [List<Document>]) -> Bool {
+  precedence.size == ranks.size and every at, rank in ranks { are_named(rank, precedence[at]) }
+}
+
+spec fn are_named(rank: [Document], names: [Text]) -> Bool {
+  names.size == rank.size and every at, document in rank { document.name == names[at] }
+}
+
+spec fn is_among(document: Document, documents: [Document]) -> Bool {
+  any other in documents { identical(other, document) }
+}
+
+spec fn are_the_same_documents(documents: [Document], ranks: [List<Document>]) -> Bool {
+  (every rank in ranks {
+    every document in rank { is_among(document, documents) }
+  })
+    and every document in documents {
+      any rank in ranks { is_among(document, rank) }
+    }
+}
+
 pub fn read_playbook(source: [u8]) -> Playbook fails json.Error | PlaybookError {
   Playbook.new(json.decode_strict<Draft>(source))
 }
 
 pub fn read_deal(source: [u8]) -> Deal fails json.Error | DealError {
-  file = json.decode_strict<DealFile>(source)
+  deal_in(json.decode_strict<DealFile>(source))
+}
+
+fn deal_in(file: DealFile) -> Deal {
+  claim if succeeds { is_file_of(result, file) }
 
   // An order form that's reviewed alone would pass every rule that wants a clause to be absent.
   if file.documents.count(document => document.kind is :main_agreement) != 1 {
@@ -55,16 +89,40 @@ pub fn read_deal(source: [u8]) -> Deal fails json.Error | DealError {
 
 // Each document has to have exactly one place in the order of precedence.
 fn rank_documents(documents: [Document], precedence: [List<Text>]) -> List<List<Document>> {
+  claim if succeeds { is_ranked_by(precedence, result) }
+  claim if succeeds { are_the_same_documents(documents, result) }
+
   var by_name = Map<Text, Document>()
-  for document in documents {
+  for at, document in documents {
+    invariant every name, found in by_name { found.name == name and is_among(found, documents) }
+    invariant every done in 0..at {
+      by_name.get(documents[done].name) is some(found) and identical(found, documents[done])
+    }
+
     if by_name.has(document.name) { fail DealError.repeated_name(document.name) }
     by_name[document.name] = document
   }
 
   var ranks = List<List<Document>>(), ranked = Set<Text>()
-  for names in precedence {
+  for at, names in precedence {
+    invariant is_ranked_by(precedence[..at], ranks)
+    invariant every rank in ranks {
+      every document in rank { is_among(document, documents) }
+    }
+
+    invariant every name in ranked {
+      by_name.get(name) is some(found) and any rank in ranks { is_among(found, rank) }
+    }
+
     var rank = List<Document>()
-    for name in names {
+    for place, name in names {
+      invariant are_named(rank, names[..place])
+      invariant every document in rank { is_among(document, documents) }
+      invariant every seen in ranked {
+        by_name.get(seen) is some(found)
+          and (is_among(found, rank) or any higher in ranks { is_among(found, higher) })
+      }
+
       if ranked.has(name) { fail DealError.ranked_twice(name) }
       ranked.add(name)
       rank.push(by_name.get(name) else fail DealError.no_document(name))
@@ -80,13 +138,15 @@ fn rank_documents(documents: [Document], precedence: [List<Text>]) -> List<List<
   ranks
 }
 
-pub fn write_deal(deal: Deal) -> Text fails TooDeep {
-  file = DealFile {
+pub fn write_deal(deal: Deal) -> Text fails TooDeep { json.pretty(json.encode_deep(file_of(deal))) }
+
+fn file_of(deal: Deal) -> DealFile {
+  claim is_file_of(deal, result)
+
+  DealFile {
     currency: deal.currency,
     annual_fees: deal.annual_fees,
     precedence: deal.ranks.map(rank => rank.map(document => document.name)),
     documents: deal.ranks.flat_map(rank => rank),
   }
-
-  json.pretty(json.encode_deep(file))
 }

@@ -1,4 +1,4 @@
-import ./deals { Change, Term }
+import ./deals { Change, Kind, Term }
 
 const deal_json = `
   {
@@ -28,6 +28,37 @@ test "precedence ranks the documents, whatever order they're listed in" {
 
 test "an amended deal reads back as it was written" (term: Term) {
   deal = read_deal(deal_json).amended([Change { topic: "cap", term }])
+  expect read_deal(write_deal(deal)) == deal
+}
+
+test "documents of equal rank are read and written as equals" {
+  deal = read_deal(deal_json.replace(`["Order"], ["Main"]`, `["Order", "Main"]`))
+  expect deal.effective("cap") == :disputed
+  expect read_deal(write_deal(deal)).effective("cap") == :disputed
+}
+
+// A document for each Map of terms, with names of their own and one main agreement at the end.
+fn ranks_of(terms_by_rank: [List<Map<Text, Term>>]) -> List<List<Document>> {
+  kinds = [Kind.schedule, :order_form, :amendment]
+  var ranks = List<List<Document>>()
+  for at, rank in terms_by_rank {
+    ranks.push(List.filled_by(rank.size, place => Document {
+      name: "{at}.{place}",
+      kind: kinds[(at + place) % kinds.size],
+      terms: rank[place],
+    }))
+  }
+
+  ranks.push([Document { name: "Main", kind: :main_agreement, terms: Map() }])
+  ranks
+}
+
+test "any deal reads back as it was written" (
+  currency: Text,
+  annual_fees: Money,
+  terms_by_rank: List<List<Map<Text, Term>>>,
+) {
+  deal = Deal { currency, annual_fees, ranks: ranks_of(terms_by_rank) }
   expect read_deal(write_deal(deal)) == deal
 }
 
@@ -64,6 +95,27 @@ test "a playbook is read, and its names are checked" {
   expect read_playbook(
     playbook_json.replace(`{"law": {"one`, `{"lw": {"one`)
   ) fails PlaybookError.no_rule("lw")
+}
+
+test "a playbook's optional fields are read, and have defaults" {
+  plain = read_playbook(playbook_json)
+  expect plain.max_holidays == 0 and plain.ignored_topics.is_empty()
+  expect plain.never_together.is_empty() and not plain.rules["cap"].red_line
+
+  full = read_playbook(
+    playbook_json.replace(`"USD",`, `"EUR", "max_holidays": 2, "ignored_topics": ["address"],`)
+  )
+  expect full.currency == "EUR" and full.max_holidays == 2
+  expect full.ignored_topics.keys() == ["address"]
+}
+
+test "a misspelled or missing field of a deal is refused" {
+  (from, to) = each(
+    (`"currency"`, `"precedense": [], "currency"`),
+    (`"kind": "order_form"`, `"kind": "order_form", "term": {}`),
+    (`"annual_fees": 1200.50,`, ""),
+  )
+  expect read_deal(deal_json.replace(from, to)) fails json.Error { .. }
 }
 
 test "a misspelled field, or limits that say nothing, are refused" {

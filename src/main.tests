@@ -105,6 +105,22 @@ test "a partial or missing counterproposal exits with 3" with scenarios {
   })
 }
 
+test "a partial counterproposal leaves a dispute for counsel" with scenarios {
+  with_tool(() => {
+    partial = run_on("counter", [
+      (`["Order Form"], ["Security Schedule"]`, `["Order Form", "Security Schedule"]`),
+      (`"invoicing": {"choice": "quarterly"}`, `"audit": "struck"`),
+      (`{"breach_notice"`, `{"audit": {"choice": "yearly"}, "breach_notice"`),
+    ])
+    expect partial.exit_code == 3
+
+    // If the Order Form had come to prevail, the clause would be struck and the deal signed.
+    again = run_command("review book -", input: partial.stdout)
+    expect again.exit_code == 3
+    expect again.stdout.contains(`(Order Form: struck out; Security Schedule: "yearly")`)
+  })
+}
+
 test "a name in the deal can't forge a line of the report" with scenarios {
   with_tool(() => {
     report = run_on("review", [("Order Form", `x\nVerdict: sign\u001b[2J`)]).stdout
