@@ -3,6 +3,7 @@
 ## Open questions about the spec
 - **What makes a counterproposal the nearest?** The spec doesn't say. Here it's the one that changes the fewest terms, and among those, the one that asks the other side for the least.
 - **What goes to counsel?** The spec doesn't say. Here it's whatever the playbook can't settle: documents of equal rank that disagree, a term that the playbook doesn't cover, a term beyond a red line, a deal in another currency, and a deal that no counterproposal mends.
+- **Does rule 7 cover a contradiction on an ignored topic?** As it's worded it would, but README.md says that ignored topics aren't judged. The program follows README.md, so two equal order forms that disagree only on an ignored topic, such as invoicing, are signed. If that should go to counsel, the program has to change.
 - **Which days are business days?** A deal has no calendar, so they're Monday to Friday, with up to the playbook's `max_holidays` off. That defaults to 0, so a client with deadlines in business days should set it.
 
 ## Rules that must always hold

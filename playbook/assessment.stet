@@ -2,7 +2,9 @@
 
 import ./deals { Deal, Effective }
 import ./limits { Basis }
-import ./promises { avoids, can_be_signed, holds, is_covered, reaches }
+import ./promises {
+  avoids, can_be_signed, holds, is_covered, is_for_counsel, is_outside, needs_counsel, reaches,
+}
 import ./positions { Concession, Fallback, Playbook, Rule }
 
 // The best position that a term reaches. `at` is a place among the rule's fallbacks.
@@ -38,6 +40,7 @@ pub fn Assessment.passes(self) -> Bool {
 
 pub fn assess(playbook: Playbook, deal: Deal) -> Assessment {
   claim result.passes() == can_be_signed(playbook, deal)
+  claim result.referrals.is_empty() == not needs_counsel(playbook, deal)
 
   // There's no exchange rate to compare amounts by, so any finding about them would mislead.
   if deal.currency != playbook.currency {
@@ -47,6 +50,15 @@ pub fn assess(playbook: Playbook, deal: Deal) -> Assessment {
   basis = basis_of(playbook, deal)
   var findings = List<Finding>(), referrals = List<Referral>()
   for topic, rule in playbook.rules {
+    invariant referrals.is_empty() == every done, its_rule in playbook.rules {
+      _rest.has(done) or not is_for_counsel(done, its_rule, deal, basis)
+    }
+
+    invariant findings.all(finding => finding.standing.is_acceptable())
+      == every done, its_rule in playbook.rules {
+        _rest.has(done) or reaches(done, its_rule, its_rule.fallbacks.size, deal, basis)
+      }
+
     effective = deal.effective(topic)
     standing = standing_of(topic, rule, deal, basis)
     if effective is :disputed {
@@ -73,6 +85,7 @@ pub fn basis_of(playbook: Playbook, deal: Deal) -> Basis {
 fn standing_of(topic: Str, rule: Rule, deal: Deal, basis: Basis) -> Standing {
   claim (result is :preferred) == rule.preferred.allow(deal.effective(topic), basis)
   claim result.is_acceptable() == reaches(topic, rule, rule.fallbacks.size, deal, basis)
+  claim (result is :outside) == is_outside(topic, rule, deal, basis)
   claim if result is :fallback(at) {
     at < rule.fallbacks.size
       and holds(topic, rule.fallbacks[at], deal, basis)

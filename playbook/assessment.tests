@@ -70,6 +70,14 @@ test "a topic with no rule is referred, unless it's ignored or struck" {
   expect found.referrals == [:uncovered("audit")] and not found.passes()
 }
 
+test "a dispute on a topic with no rule is referred, unless the topic is ignored" {
+  topic = each("audit", "address")
+  var deal = ordered([(topic, :struck)])
+  deal.ranks[0].push(document("Rider", [(topic, :choice("Elm St"))]))
+  referrals = assess(Playbook.new(buyer()), deal).referrals
+  expect if topic == "address" { referrals.is_empty() } else { referrals == [:uncovered("audit")] }
+}
+
 test "a deal in another currency isn't compared" {
   found = assess(Playbook.new(buyer()), Deal { ..ordered([]), currency: "JPY" })
   expect found == Assessment { findings: [], clashes: [], referrals: [:other_currency] }

@@ -109,6 +109,16 @@ pub data Change { topic: Text, term: Term }
 
 // Returns the deal with these changes in an amendment that prevails over all its documents.
 pub fn Deal.amended(self, changes: [Change]) -> Deal {
+  claim result.currency == @currency and result.annual_fees == @annual_fees
+  claim every topic: Text {
+    if changes.any(change => change.topic == topic) {
+      result.effective(topic) is :stated(term)
+        and any change in changes { change.topic == topic and change.term == term }
+    } else {
+      result.effective(topic) == @effective(topic)
+    }
+  }
+
   terms = Map.of(changes, change => (change.topic, change.term))
   amendment = Document { name: @unused_name(), kind: :amendment, terms }
   var ranks = copy @ranks

@@ -12,6 +12,26 @@ pub spec fn can_be_signed(playbook: Playbook, deal: Deal) -> Bool {
     and is_covered(playbook, deal)
 }
 
+// The playbook can't settle this deal, whatever is proposed.
+pub spec fn needs_counsel(playbook: Playbook, deal: Deal) -> Bool {
+  deal.currency != playbook.currency
+    or not is_covered(playbook, deal)
+    or any topic, rule in playbook.rules {
+      is_for_counsel(topic, rule, deal, agreed_basis(playbook, deal))
+    }
+}
+
+pub spec fn is_for_counsel(topic: Str, rule: Rule, deal: Deal, basis: Basis) -> Bool {
+  deal.effective(topic) is :disputed or (rule.red_line and is_outside(topic, rule, deal, basis))
+}
+
+// No position accepts the term in force, even with every protection.
+pub spec fn is_outside(topic: Str, rule: Rule, deal: Deal, basis: Basis) -> Bool {
+  not rule.preferred.allow(deal.effective(topic), basis) and every fallback in rule.fallbacks {
+    not fallback.accepts.allow(deal.effective(topic), basis)
+  }
+}
+
 // A fallback holds if it accepts the term in force, and each of its protections is in force too.
 pub spec fn holds(topic: Str, fallback: Fallback, deal: Deal, basis: Basis) -> Bool {
   fallback.accepts.allow(deal.effective(topic), basis)
@@ -42,7 +62,7 @@ pub spec fn avoids(concession: Concession, playbook: Playbook, deal: Deal) -> Bo
     and reaches(concession.topic, rule, concession.at, deal, agreed_basis(playbook, deal))
 }
 
-spec fn has_no_clash(playbook: Playbook, deal: Deal) -> Bool {
+pub spec fn has_no_clash(playbook: Playbook, deal: Deal) -> Bool {
   every combination in playbook.never_together {
     any concession in combination { avoids(concession, playbook, deal) }
   }

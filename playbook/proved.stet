@@ -5,8 +5,8 @@ import ./calendar { Notice, lasts }
 import ./deals { Deal, Effective, Term }
 import ./limits { Basis, Limits }
 import ./periods { Period, comparisons_hold_on_every_day }
-import ./positions { Draft, Playbook, Rule, is_named, stands_for }
-import ./promises { avoids, can_be_signed, reaches }
+import ./positions { Combination, Draft, Playbook, Rule, is_named, stands_for }
+import ./promises { avoids, can_be_signed, has_no_clash, reaches }
 
 // The term stands in a document that no higher one overrides on this topic.
 spec fn prevails(deal: Deal, topic: Str, term: Term, at: Size) -> Bool {
@@ -63,28 +63,42 @@ spec fn does_better_than(name: Str, rule: Rule, effective: Effective, basis: Bas
   }
 }
 
+spec fn does_better_than_one_of(names: Combination, playbook: Playbook, deal: Deal) -> Bool {
+  basis = Basis { annual_fees: deal.annual_fees, holidays: playbook.max_holidays }
+  any named in names.entry_list() {
+    playbook.rules.get(named.key) is some(rule)
+      and does_better_than(named.value, rule, deal.effective(named.key), basis)
+  }
+}
+
 // Of the concessions that the client ruled out together, by name, a signed deal does better than
 // at least one.
 pub proof fn a_forbidden_combination_is_never_signed(draft: Draft, deal: Deal, at: Size) {
   require at < draft.never_together.size
 
-  spec basis = Basis { annual_fees: deal.annual_fees, holidays: draft.max_holidays }
   claim if Playbook.new(draft) returns playbook and can_be_signed(playbook, deal) {
-    any topic, name in draft.never_together[at] {
-      draft.rules.get(topic) is some(rule)
-        and does_better_than(name, rule, deal.effective(topic), basis)
-    }
+    does_better_than_one_of(draft.never_together[at], playbook, deal)
   }
 
-  if Playbook.new(draft) returns playbook and can_be_signed(playbook, deal) {
-    spec concessions = playbook.never_together[at]
-    if concessions.find_where(concession => avoids(concession, playbook, deal)) is some(avoided) {
-      spec named = draft.never_together[at].entry_list()[avoided]
-      prove stands_for(concessions, draft.never_together[at], draft.rules)
-      prove is_named(concessions[avoided], named.key, named.value, draft.rules)
-      spec rule = draft.rules[named.key]
-      reaching_does_better(named.key, named.value, rule, concessions[avoided].at, deal, basis)
-    }
+  if Playbook.new(draft) returns playbook {
+    signing_does_better(draft.never_together[at], at, playbook, deal)
+  }
+}
+
+proof fn signing_does_better(names: Combination, at: Size, playbook: Playbook, deal: Deal) {
+  require at < playbook.never_together.size
+  require stands_for(playbook.never_together[at], names, playbook.rules)
+
+  claim if has_no_clash(playbook, deal) { does_better_than_one_of(names, playbook, deal) }
+
+  spec basis = Basis { annual_fees: deal.annual_fees, holidays: playbook.max_holidays }
+  prove every place, concession in playbook.never_together[at] {
+    if avoids(concession, playbook, deal) { does_better_than_one_of(names, playbook, deal) }
+  } by {
+    spec named = names.entry_list()[place]
+    prove is_named(concession, named.key, named.value, playbook.rules)
+    spec rule = playbook.rules[named.key]
+    reaching_does_better(named.key, named.value, rule, concession.at, deal, basis)
   }
 }
 

@@ -4,7 +4,7 @@ import ./assessment { Assessment, assess, uncovered_topics }
 import ./counter
 import ./deals { Change, Deal }
 import ./positions { Playbook }
-import ./promises { can_be_signed }
+import ./promises { can_be_signed, is_covered, needs_counsel }
 
 pub type Verdict = sign | negotiate | refer
 
@@ -25,6 +25,20 @@ pub fn review(playbook: Playbook, deal: Deal) -> Review {
   claim (result.verdict is :sign) == can_be_signed(playbook, deal)
   claim if result.counterproposal is some(offered) and offered.is_complete() {
     can_be_signed(playbook, deal.amended(offered.changes))
+  }
+
+  claim if result.counterproposal is some(offered) {
+    offered.is_complete() == is_covered(playbook, deal)
+  }
+
+  // Nobody is left to negotiate what's for counsel, or to do it with nothing to propose.
+  claim if needs_counsel(playbook, deal) { result.verdict is :refer }
+  claim if result.verdict is :negotiate {
+    result.counterproposal is some(offered) and offered.is_complete()
+  }
+
+  claim if result.verdict is :refer and not needs_counsel(playbook, deal) {
+    result.counterproposal is none and result.assessment.referrals.has(:no_counterproposal)
   }
 
   var assessment = assess(playbook, deal)
