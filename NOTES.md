@@ -25,6 +25,6 @@
 - A month of fees is a twelfth of the annual fees. Counts and percentages are whole numbers below 2^32, and money is from 0 to 2^63 - 1 cents.
 - A deal file needs exactly one main agreement, and each document needs exactly one place in the order of precedence.
 - A protection has to name another topic that has a rule.
-- A counterproposal offers only the playbook's own figures, a period's equivalent in days, or a disputing document's term. On each topic, those that gain something are ranked by nearness, and "asks for the least" means the lowest total of those ranks. Moving a cap or a period is nearer than striking it.
+- A counterproposal offers only the playbook's own figures, a period's equivalent in days, or a disputing document's term. On a topic whose limits use business days at both ends, it may also offer a period's equivalent in business days. On each topic, those that gain something are ranked by nearness, and "asks for the least" means the lowest total of those ranks. A period's nearness goes by the midpoint of its shortest and longest lengths. Moving a cap or a period is nearer than striking it.
 - A referral for a red line or a dispute still comes with a complete counterproposal. One for a topic with no rule comes with a partial one, if other terms need changing, and never strikes that topic.
 - Nothing is judged in a deal whose currency isn't the playbook's.

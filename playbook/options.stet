@@ -2,7 +2,7 @@
 
 import ./deals { Effective, Term }
 import ./limits { Basis, Limits }
-import ./periods { Period }
+import ./periods { Period, business_days_at_least, business_days_at_most }
 
 // `written` has the terms of the documents that govern the topic, which are several if they
 // disagree. `tests` has every set of limits that the playbook applies to it. The result leaves out
@@ -13,7 +13,9 @@ pub fn nearest_first(
   tests: [Limits],
   basis: Basis,
 ) -> List<Term> {
-  candidates = written + tests.flat_map(limits => edges_of(limits, basis))
+  candidates = written
+    + tests.flat_map(limits => edges_of(limits, basis))
+    + edges_in_business_days(tests, basis.holidays)
   var offers = candidates.map(term => Offer {
     term,
     distance: written.map(from => distance(from, term, basis)).min() else unmeasured,
@@ -71,6 +73,31 @@ fn edges_of(limits: Limits, basis: Basis) -> List<Term> {
   if limits.absent { terms.push(:struck) }
   terms
 }
+
+// Limits in business days at both ends may leave no room for any number of days, and yet have room
+// for some business days. So on such a topic, the edges are given in business days too.
+fn edges_in_business_days(tests: [Limits], holidays: u8) -> List<Term> {
+  lows = tests.filter_map(limits => limits.period?.at_least)
+  highs = tests.filter_map(limits => limits.period?.at_most)
+  if not lows.any(is_business_days) or not highs.any(is_business_days) { return [] }
+
+  var terms = List<Term>()
+  for low in lows {
+    if is_business_days(low) { continue }
+    edge = business_days_at_least(low.span(holidays).longest) else continue
+    terms.push(:period(edge))
+  }
+
+  for high in highs {
+    if is_business_days(high) { continue }
+    edge = business_days_at_most(high.span(holidays).shortest, holidays) else continue
+    terms.push(:period(edge))
+  }
+
+  terms
+}
+
+fn is_business_days(period: Period) -> Bool { period is :business_days(_) }
 
 fn in_days(hours: Int) -> Period? {
   if hours % 24 == 0 { :days(try u32.of(hours / 24)) } else { none }

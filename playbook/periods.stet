@@ -95,6 +95,21 @@ fn span_of_business_days(count: Int, holidays: u8) -> Span {
   }
 }
 
+// Returns the fewest business days that always last at least this long.
+pub fn business_days_at_least(hours: Size) -> Period? {
+  if hours == 0 { return :business_days(0) }
+
+  days_before = hours.ceil_div(24) - 1
+  :business_days(try u32.of(5 * (days_before / 7) + min(days_before % 7, 5) + 1))
+}
+
+// Returns the most business days that never last longer than this.
+pub fn business_days_at_most(hours: Size, holidays: u8) -> Period? {
+  days = hours / 24
+  weekdays = 5 * (days / 7) + max(days % 7 - 2, 0)
+  :business_days(try u32.of(max(weekdays - holidays, 0)))
+}
+
 // The calendar repeats every 400 years.
 const months_per_cycle = 4800
 const days_per_cycle = 146_097

@@ -74,6 +74,17 @@ test "business days last as long as counting them off says" {
   expect Period.business_days(u32(count)).span(u8(holidays)) == span_of(lengths)
 }
 
+test "a length has a nearest number of business days on each side" {
+  holidays = u8(each(0..4))
+  counts = List<Period>.filled_by(40, count => :business_days(u32(count)))
+  for hours in 0..40 * 24 {
+    expect business_days_at_least(hours)
+      == counts.first_where(period => period.span(holidays).shortest >= hours)
+    expect business_days_at_most(hours, holidays)
+      == counts.last_where(period => period.span(holidays).longest <= hours)
+  }
+}
+
 test "the longest periods can be compared" {
   most = u32.max_value()
   expect Period.business_days(most).is_at_most(:weeks(most), 255)

@@ -1,8 +1,10 @@
 import ./deals { Term }
-import ./limits { CapRange, Limits }
+import ./limits { CapRange, Limits, PeriodRange }
 import ./periods { Period }
-import ./positions { Draft, Rule }
-import ./samples { at_least, at_most, buyer, days, deal_of, document, months_of_fees, ordered }
+import ./positions { Draft, Fallback, Rule }
+import ./samples {
+  at_least, at_least_fees, at_most, buyer, days, deal_of, document, months_of_fees, ordered,
+}
 
 fn review_order(terms: [(Text, Term)]) -> Review { review(Playbook.new(buyer()), ordered(terms)) }
 
@@ -94,4 +96,39 @@ test "the playbook's holidays can make a business day outlast a notice" {
   expect review_notice(:days(3), at_least(:business_days(1)), 0).verdict == :sign
   expect review_notice(:days(3), at_least(:business_days(1)), 1).verdict == :negotiate
   expect review_notice(:days(4), at_least(:business_days(1)), 1).verdict == :sign
+}
+
+// The notice has to be within its own limits, and within these others to protect the cap. That can
+// also be had by raising the cap, which is one change more.
+fn asks_for_notice(
+  notice: Period,
+  own: Limits,
+  protecting: Limits,
+  max_holidays: u8,
+) -> List<(Text, Term)> {
+  requires = Map<Text, Limits>.of_pairs([("notice", protecting)])
+  var rules = Map<Text, Rule>()
+  rules["notice"] = Rule { preferred: own }
+  rules["cap"] = Rule {
+    preferred: at_least_fees(24),
+    fallbacks: [Fallback { name: "lower", accepts: at_least_fees(12), requires }],
+  }
+
+  deal = deal_of([[document("Main", [("notice", :period(notice)), ("cap", months_of_fees(12))])]])
+  review(Playbook.new(Draft { currency: "USD", rules, max_holidays }), deal).asks()
+}
+
+test "one period in days meets limits on two scales" {
+  expect asks_for_notice(:days(60), at_most(:months(1)), at_most(:days(30)), 0)
+    == [("notice", days(28))]
+  expect asks_for_notice(:hours(1), at_least(:business_days(1)), at_least(:days(2)), 1)
+    == [("notice", days(4))]
+}
+
+test "business days are offered where no number of days fits" {
+  // With a holiday, 1 business day can last 4 days, and 3 business days can last just 3.
+  own = Limits { period: PeriodRange { at_least: :business_days(1), at_most: :business_days(3) } }
+  protecting = Limits { period: PeriodRange { at_least: :days(2), at_most: :days(5) } }
+  expect asks_for_notice(each(:hours(1), :days(30)), own, protecting, 1)
+    == [("notice", :period(:business_days(2)))]
 }
