@@ -1,4 +1,5 @@
 import time { Date }
+import ./measures { days_until }
 
 fn date(year: Int, month: Int, day: Int) -> Date {
   Date.of(year, month, day) else panic("that's a date")
@@ -48,18 +49,6 @@ test "months last as long as the calendar says" {
   }
 
   expect Period.months(u32(count)).span(0) == span_of(lengths)
-}
-
-// Counts the days until the last of `count` business days, if the first weekdays are holidays.
-fn days_until(start: Date, count: Int, holidays: Int) -> Int {
-  var days = 0, worked = 0, holidays_left = holidays
-  while worked < count {
-    days += 1
-    if later(start, days).weekday() > 5 { continue }
-    if holidays_left > 0 { holidays_left -= 1 } else { worked += 1 }
-  }
-
-  days
 }
 
 test "business days last as long as counting them off says" {

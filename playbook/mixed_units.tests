@@ -1,0 +1,351 @@
+// Compares reviews with a slow model, on random playbooks whose figures are in different units, and
+// that allow for holidays. The model is written from NOTES.md and README.md, and calls none of the
+// library's logic.
+
+import random { Rng }
+import ./assessment { Referral, Standing }
+import ./caps { Cap }
+import ./deals { Deal, Document, Effective, Kind, Term }
+import ./files { read_deal, write_deal }
+import ./limits { CapRange, Limits, PeriodRange }
+import ./measures { Measures, known_periods }
+import ./periods { Period }
+import ./positions { Combination, Draft, Fallback, Playbook, Rule }
+import ./review { Verdict, review }
+
+// Deals also mention "audit", which has no rule, and "address", which is ignored.
+const ruled_topics: List<Text> = ["cap", "notice", "cure"]
+
+// Each list rises, more or less, and its figures are close enough for a cent or a weekend to
+// matter. A month's fees are 8.333….
+const annual_fees = 100
+
+const all_caps: List<Cap> = [
+  :percent_of_fees(8),
+  :amount(8.33),
+  :months_of_fees(1),
+  :amount(8.34),
+  :greater_of(:amount(9), :months_of_fees(1)),
+  :lesser_of(:unlimited, :months_of_fees(3)),
+  :amount(25),
+  :unlimited,
+]
+
+const short_periods: List<Period> = [
+  :hours(36),
+  :business_days(1),
+  :days(2),
+  :hours(72),
+  :business_days(3),
+  :days(5),
+  :business_days(5),
+  :weeks(1),
+  :days(9),
+]
+
+const long_periods: List<Period> = [
+  :days(21),
+  :business_days(18),
+  :weeks(4),
+  :days(29),
+  :months(1),
+  :days(30),
+  :business_days(22),
+  :days(60),
+  :months(2),
+]
+
+// Makes random playbooks and deals, in which both periods take these figures.
+type Maker { rng: Rng, periods: List<Period> }
+
+fn Maker.one_in(edit self, count: Int) -> Bool { @rng.below(count) == 0 }
+
+fn Maker.limits(edit self, topic: Str) -> Limits {
+  count = if topic == "cap" { all_caps.size } else { @periods.size }
+  (a, b) = (@rng.below(count), @rng.below(count))
+  (low, high): (Int?, Int?) = match @rng.below(3) {
+    0 => (a, none)
+    1 => (none, a)
+    else => (min(a, b), max(a, b))
+  }
+
+  var limits = Limits { absent: true }
+  if topic == "cap" {
+    limits.cap = CapRange {
+      at_least: low.map(at => all_caps[at]),
+      at_most: high.map(at => all_caps[at]),
+    }
+  } else {
+    limits.period = PeriodRange {
+      at_least: low.map(at => @periods[at]),
+      at_most: high.map(at => @periods[at]),
+    }
+  }
+
+  limits.absent = @one_in(8)
+  if @one_in(8) { limits.one_of = ["mutual"] }
+  limits
+}
+
+fn Maker.draft(edit self, max_holidays: u8) -> Draft {
+  var draft = Draft { currency: "USD", rules: Map(), ignored_topics: ["address"], max_holidays }
+  for topic in ruled_topics {
+    var rule = Rule { preferred: @limits(topic), red_line: @one_in(10) }
+    for at in 0..@rng.below(3) {
+      var fallback = Fallback { name: "{at}", accepts: @limits(topic) }
+      for other in ruled_topics {
+        if other != topic and @one_in(2) { fallback.requires[other] = @limits(other) }
+      }
+
+      rule.fallbacks.push(fallback)
+    }
+
+    draft.rules[topic] = rule
+  }
+
+  for _ in 0..@rng.below(3) {
+    var names = Combination()
+    for topic, rule in copy draft.rules {
+      if @rng.choice(rule.fallbacks) is some(named) and not @one_in(4) { names[topic] = named.name }
+    }
+
+    if names.size >= 2 { draft.never_together.push(names) }
+  }
+
+  draft
+}
+
+fn Maker.term(edit self, topic: Str) -> Term {
+  match @rng.below(12) {
+    0 => :struck
+    1 => :choice("mutual")
+    else => if topic == "cap" {
+      :cap(all_caps[@rng.below(all_caps.size)])
+    } else {
+      :period(@periods[@rng.below(@periods.size)])
+    }
+  }
+}
+
+// Makes two order forms of equal rank, over a main agreement.
+fn Maker.deal(edit self) -> Deal {
+  var documents = List<Document>()
+  for name in ["Order", "Rider", "Main"] {
+    var terms = Map<Text, Term>()
+    for topic in ruled_topics {
+      if @one_in(5) != (name == "Main") { terms[topic] = @term(topic) }
+    }
+
+    if @one_in(12) { terms["audit"] = @term("audit") }
+    if @one_in(3) { terms["address"] = @term("address") }
+    kind = if name == "Main" { Kind.main_agreement } else { :order_form }
+    documents.push(Document { name, kind, terms })
+  }
+
+  Deal { currency: "USD", annual_fees, ranks: [documents[..2], documents[2..]] }
+}
+
+// The terms of the highest documents that mention the topic.
+fn governing_terms(deal: Deal, topic: Str) -> List<Term> {
+  for rank in deal.ranks {
+    terms = rank.filter_map(document => document.terms.get(topic))
+    if not terms.is_empty() { return terms }
+  }
+
+  []
+}
+
+fn in_force(deal: Deal, topic: Str) -> Effective {
+  terms = governing_terms(deal, topic)
+  [first, ..] = terms else return :unstated
+  if terms.all(term => term == first) { :stated(first) } else { :disputed }
+}
+
+type Terms = Map<Text, Effective>
+
+fn terms_in_force(deal: Deal) -> Terms {
+  Map.of(ruled_topics, topic => (topic, in_force(deal, topic)))
+}
+
+type Model { draft: Draft, measures: read Measures }
+
+fn Model.standing(self, topic: Str, terms: Terms) -> Standing {
+  rule = @draft.rules[topic]
+  if @measures.allows(rule.preferred, terms[topic]) { return :preferred }
+
+  var standing = Standing.outside
+  for at, fallback in rule.fallbacks {
+    if not @measures.allows(fallback.accepts, terms[topic]) { continue }
+    lacking = fallback.requires.keys()
+      .filter(other => not @measures.allows(fallback.requires[other], terms[other]))
+    if lacking.is_empty() { return :fallback(at) }
+    if standing is :outside { standing = :unprotected(at, lacking) }
+  }
+
+  standing
+}
+
+// Each fallback is named for its place.
+fn Model.clash_count(self, terms: Terms) -> Int {
+  @draft.never_together.count(names => names.all((topic, name) => match @standing(topic, terms) {
+    :preferred => false
+    :fallback(at) => "{at}" >= name
+    :unprotected(_, _) | :outside => true
+  }))
+}
+
+fn Model.accepts(self, terms: Terms) -> Bool {
+  ruled_topics.all(topic => @standing(topic, terms) is :preferred | :fallback(_))
+    and @clash_count(terms) == 0
+}
+
+fn Model.referrals(self, deal: Deal) -> List<Referral> {
+  terms = terms_in_force(deal)
+  var referrals = List<Referral>()
+  for topic, rule in @draft.rules {
+    if terms[topic] is :disputed {
+      referrals.push(:disputed(topic))
+    } else if rule.red_line and @standing(topic, terms) is :outside {
+      referrals.push(:red_line(topic))
+    }
+  }
+
+  if in_force(deal, "audit") is not :unstated | :stated(:struck) {
+    referrals.push(:uncovered("audit"))
+  }
+
+  referrals
+}
+
+fn Model.limits_on(self, topic: Str) -> List<Limits> {
+  own = @draft.rules[topic]
+  protecting = @draft.rules.values()
+    .flat_map(rule => rule.fallbacks.filter_map(fallback => fallback.requires.get(topic)))
+  [own.preferred] + own.fallbacks.map(fallback => fallback.accepts) + protecting
+}
+
+// Lists the terms that could be written, whether or not the playbook has their figures. Of those
+// that no limits tell apart, it keeps one.
+fn Model.alternatives(self, topic: Str) -> List<Effective> {
+  var terms: List<Term> = [:struck, :choice("mutual")]
+  terms += if topic == "cap" {
+    all_caps.map(cap => Term.cap(cap))
+  } else {
+    known_periods().map(period => Term.period(period))
+  }
+
+  tests = @limits_on(topic)
+  Map
+    .of(
+      terms,
+      term => (
+        tests.map(limits => @measures.allows(limits, :stated(term))),
+        Effective.stated(term),
+      ),
+    )
+    .values()
+}
+
+fn Model.fewest_changes(self, present: Terms) -> Int? {
+  var tries: List<Terms> = [present]
+  for topic in ruled_topics {
+    alternatives = @alternatives(topic)
+    for tried in copy tries {
+      for alternative in alternatives { tries.push(with_term(tried, topic, alternative)) }
+    }
+  }
+
+  tries
+    .filter(tried => @accepts(tried))
+    .map(tried => ruled_topics.count(topic => tried[topic] != present[topic]))
+    .min()
+}
+
+fn with_term(take terms: Terms, topic: Str, effective: Effective) -> Terms {
+  terms[topic] = effective
+  terms
+}
+
+// The playbook's own caps and periods on a topic, and the periods' equivalents in days.
+fn Model.figures(self, topic: Str) -> List<Term> {
+  var figures = List<Term>()
+  for limits in @limits_on(topic) {
+    if limits.cap?.at_least is some(low) { figures.push(:cap(low)) }
+    if limits.cap?.at_most is some(high) { figures.push(:cap(high)) }
+    if limits.period?.at_least is some(low) { figures += with_days(low, @measures.longest(low)) }
+    if limits.period?.at_most is some(high) { figures += with_days(high, @measures.shortest(high)) }
+  }
+
+  figures
+}
+
+fn with_days(period: Period, hours: Int) -> List<Term> {
+  if hours % 24 == 0 {
+    [:period(period), :period(:days(u32(hours / 24)))]
+  } else {
+    [:period(period)]
+  }
+}
+
+// Returns a figure that's nearer to the deal's own term than the proposed one, and would have done.
+fn Model.nearer_figure(self, deal: Deal, topic: Str, proposed: Terms) -> Term? {
+  :stated(asked) = proposed[topic] else return none
+  written = governing_terms(deal, topic)
+  asked_gap = written.filter_map(from => @measures.gap(from, asked)).min()
+  if written.has(asked) { return none }
+
+  @figures(topic).first_where(
+    figure => written.filter_map(from => @measures.gap(from, figure)).min() is some(gap)
+      and not (asked_gap is some(limit) and gap >= limit)
+      and @accepts(with_term(proposed, topic, :stated(figure)))
+  )
+}
+
+// Returns the verdict, once all of the review has been checked.
+fn Model.check(self, deal: Deal) -> Verdict {
+  playbook = Playbook.new(@draft)
+  found = review(playbook, deal)
+  present = terms_in_force(deal)
+  expect found.assessment.findings.map(
+    finding => (finding.topic, finding.effective, finding.standing)
+  ) == ruled_topics.map(topic => (topic, present[topic], @standing(topic, present)))
+  expect found.assessment.clashes.size == @clash_count(present)
+
+  fewest = @fewest_changes(present)
+  var referrals = @referrals(deal)
+  if fewest is none { referrals.push(:no_counterproposal) }
+  expect found.assessment.referrals == referrals
+  expect found.verdict
+    == if not referrals.is_empty() { :refer } else if fewest == 0 { :sign } else { :negotiate }
+
+  expect (found.counterproposal is none) == (fewest is none or fewest == 0)
+  proposal = found.counterproposal else return found.verdict
+  expect proposal.changes.size == fewest
+
+  // What's sent to the other side is the file, so that's what has to pass.
+  amended = read_deal(write_deal(deal.amended(proposal.changes)))
+  proposed = terms_in_force(amended)
+  expect @accepts(proposed)
+  for change in proposal.changes { expect @nearer_figure(deal, change.topic, proposed) is none }
+
+  for topic in ["audit", "address"] { expect in_force(amended, topic) == in_force(deal, topic) }
+  is_open = referrals.has(:uncovered("audit"))
+  expect proposal.left_open == if is_open { ["audit"] } else { [] }
+  expect review(playbook, amended).verdict == if is_open { :refer } else { :sign }
+  found.verdict
+}
+
+test "reviews agree with the model where units differ" {
+  holidays = each(0..3)
+  periods = each(short_periods, long_periods)
+  measures = Measures.new(annual_fees, holidays)
+
+  var verdicts = Map<Verdict, Int>()
+  for seed in 0..500 {
+    var maker = Maker { rng: random.new(u64(3 * seed + holidays)), periods }
+    model = Model { draft: maker.draft(u8(holidays)), measures }
+    verdicts.increment(model.check(maker.deal()))
+  }
+
+  expect Verdict.all.all(verdict => verdicts[verdict] >= 20)
+}
