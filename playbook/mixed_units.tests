@@ -5,7 +5,7 @@
 import random { Rng }
 import ./assessment { Referral, Standing }
 import ./caps { Cap }
-import ./deals { Deal, Document, Effective, Kind, Term }
+import ./deals { Change, Deal, Document, Effective, Kind, Term }
 import ./files { read_deal, write_deal }
 import ./limits { CapRange, Limits, PeriodRange }
 import ./measures { Measures, known_periods }
@@ -287,6 +287,16 @@ fn with_days(period: Period, hours: Int) -> List<Term> {
   }
 }
 
+fn Model.may_offer(self, deal: Deal, change: Change) -> Bool {
+  tests = @limits_on(change.topic)
+  @figures(change.topic).has(change.term)
+    or governing_terms(deal, change.topic).has(change.term)
+    or change.term is :struck | :choice(_)
+    or (change.term is :period(:business_days(_))
+      and tests.any(limits => limits.period?.at_least is some(:business_days(_)))
+      and tests.any(limits => limits.period?.at_most is some(:business_days(_))))
+}
+
 // Returns a figure that's nearer to the deal's own term than the proposed one, and would have done.
 fn Model.nearer_figure(self, deal: Deal, topic: Str, proposed: Terms) -> Term? {
   :stated(asked) = proposed[topic] else return none
@@ -326,7 +336,9 @@ fn Model.check(self, deal: Deal) -> Verdict {
   amended = read_deal(write_deal(deal.amended(proposal.changes)))
   proposed = terms_in_force(amended)
   expect @accepts(proposed)
-  for change in proposal.changes { expect @nearer_figure(deal, change.topic, proposed) is none }
+  for change in proposal.changes {
+    expect @may_offer(deal, change) and @nearer_figure(deal, change.topic, proposed) is none
+  }
 
   for topic in ["audit", "address"] { expect in_force(amended, topic) == in_force(deal, topic) }
   is_open = referrals.has(:uncovered("audit"))

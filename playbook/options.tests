@@ -1,5 +1,6 @@
 import ./limits { CapRange, PeriodRange }
-import ./samples { at_least_days, at_least_fees, days, months_of_fees }
+import ./measures { Measures, known_periods }
+import ./samples { at_least, at_least_days, at_least_fees, days, months_of_fees }
 
 const basis = Basis { annual_fees: 120_000, holidays: 0 }
 
@@ -42,4 +43,51 @@ test "a dispute is settled by what a document already offers, and not by giving 
   tests = [at_least_days(90), at_least_days(30)]
   expect nearest_first(:disputed, [days(100), days(120)], tests, basis) == [days(100)]
   expect nearest_first(:disputed, [days(10), days(45)], tests, basis) == [days(45), days(90)]
+}
+
+test "a dispute over a choice is settled by a document's own, before the preferred one" {
+  tests = [Limits { one_of: ["Ohio"] }, Limits { one_of: ["Utah"] }]
+  expect nearest_first(:disputed, [:choice("Texas"), :choice("Utah")], tests, basis)
+    == [:choice("Utah"), :choice("Ohio")]
+}
+
+test "a choice is offered that two lists share, wherever it comes in them" {
+  tests = [Limits { one_of: ["Ohio", "Iowa"] }, Limits { one_of: ["Utah", "Iowa"] }]
+  expect offers(:unstated, tests).has(:choice("Iowa"))
+}
+
+fn between(low: Period, high: Period) -> Limits {
+  Limits { period: PeriodRange { at_least: low, at_most: high } }
+}
+
+test "if any period is within two ranges, one that's offered is" {
+  holidays = u8(each(0..3))
+  measures = Measures.new(0, holidays)
+  (first_count, first_day) = each((1, 1), (17, 23))
+  var others = List<Period>.filled_by(13, at => :days(u32(first_day + at)))
+  others += [Period.hours(36), :months(1)]
+
+  for low in first_count..first_count + 8 {
+    own = between(:business_days(u32(low)), :business_days(u32(low + 2)))
+    fitting = known_periods()
+      .map(period => Term.period(period))
+      .filter(term => measures.allows(own, :stated(term)))
+    for from in others {
+      for to in others {
+        other = between(from, to)
+        offered = nearest_first(:unstated, [], [own, other], Basis { ..basis, holidays })
+        expect offered.any(term => fitting.has(term) and measures.allows(other, :stated(term)))
+          == fitting.any(term => measures.allows(other, :stated(term)))
+      }
+    }
+  }
+}
+
+test "an edge in business days allows for the worst month, and for holidays" {
+  tests = [between(:business_days(1), :business_days(40)), between(:months(1), :months(2))]
+
+  // 23 business days last at least 31 days. With a holiday, 40 last up to 59.
+  expect edges_in_business_days(tests, 1)
+    == [:period(:business_days(23)), :period(:business_days(40))]
+  expect edges_in_business_days([at_least(:business_days(1)), tests[1]], 1).is_empty()
 }
