@@ -46,7 +46,7 @@ test "a dispute is settled by what a document already offers, and not by giving 
 }
 
 test "a dispute over a choice is settled by a document's own, before the preferred one" {
-  tests = [Limits { one_of: ["Ohio"] }, Limits { one_of: ["Utah"] }]
+  tests = [Limits { one_of: ["Ohio"] }, Limits { one_of: ["Utah"] }, Limits { one_of: ["Utah"] }]
   expect nearest_first(:disputed, [:choice("Texas"), :choice("Utah")], tests, basis)
     == [:choice("Utah"), :choice("Ohio")]
 }

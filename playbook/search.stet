@@ -15,12 +15,16 @@ pub type Way = List<Need>
 pub type Demand = List<Way>
 
 // Returns an option for each topic, or none if no choice meets every demand.
-pub fn cheapest(option_counts: [Size], demands: [Demand]) -> List<Size>? {
+pub fn cheapest(
+  option_counts: [Size],
+  demands: [Demand],
+  cache_limit: Int = max_known_demands,
+) -> List<Size>? {
   possible = demands.map(ways => ways.filter(way => way.all(need => not need.options.is_empty())))
   if possible.any(ways => ways.is_empty()) { return none }
 
   open = possible.filter(ways => not ways.any(way => way.is_empty()))
-  var search = Search { option_counts, change_cost: option_counts.sum() }
+  var search = Search { option_counts, change_cost: option_counts.sum(), cache_limit }
   plan = try search.solve(open, Int.max_value())
 
   var chosen = List<Size>.filled(option_counts.size, 0)
@@ -36,6 +40,7 @@ type Known = best(Plan) | at_least(Int)
 type Search {
   option_counts: List<Size>,
   change_cost: Int,  // more than all the steps that there are, so that changes count first
+  cache_limit: Int,
   known: Map<List<Demand>, Known> = Map(),
   known_demands: Int = 0,
 }
@@ -44,7 +49,7 @@ type Search {
 const max_known_demands = 200_000
 
 fn Search.remember(edit self, group: List<Demand>, take known: Known) {
-  if @known_demands > max_known_demands {
+  if @known_demands > @cache_limit {
     @known = Map()
     @known_demands = 0
   }

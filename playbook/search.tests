@@ -11,6 +11,12 @@ test "one long move beats two short ones" {
   expect cheapest([2, 2, 9], [[[need(0, [1]), need(1, [1])], [need(2, [8])]]]) == [0, 0, 8]
 }
 
+test "fewer changes win, however many steps they take" {
+  far: Way = [need(0, [99]), need(1, [99])]
+  near: Way = [need(2, [1]), need(3, [1]), need(4, [1])]
+  expect cheapest([100, 100, 2, 2, 2], [[near, far]]) == [99, 99, 0, 0, 0]
+}
+
 test "demands that contradict each other have no answer" {
   expect cheapest([3], [[[need(0, [1])]], [[need(0, [2])]]]) is none
   expect cheapest([3], [[[need(0, [])]]]) is none and cheapest([3], [[]]) is none
@@ -63,4 +69,74 @@ test "a long chain of either-or demands is solved without trying every choice" {
   count = 101
   demands = List<Demand>.filled_by(count - 1, at => [[need(at, [1])], [need(at + 1, [1])]])
   expect cheapest(List<Size>.filled(count, 2), demands) == List<Size>.filled_by(count, at => at % 2)
+}
+
+// Tries each option of each topic in turn, and backs out only when a demand has failed.
+fn least_cost(
+  edit chosen: List<Size>,
+  option_count: Size,
+  ending_at: [List<Demand>],
+) -> (Int, Int)? {
+  if chosen.size == ending_at.size { return cost_of(chosen) }
+
+  var costs = List<(Int, Int)>()
+  for option in 0..option_count {
+    chosen.push(option)
+    if meets(chosen, ending_at[chosen.size - 1])
+        and least_cost(edit chosen, option_count, ending_at) is some(cost) {
+      costs.push(cost)
+    }
+
+    _ = chosen.pop()
+  }
+
+  costs.min()
+}
+
+// Each demand is on a few neighboring topics, so that groups split off and come up again.
+test "the answer is the cheapest when groups recur, however little the cache keeps" {
+  topic_count = 11
+  for seed in 0..200 {
+    var rng = random.new(u64(seed)), ending_at = List<List<Demand>>.filled(topic_count, [])
+    for _ in 0..20 {
+      start = rng.below(topic_count - 2)
+      var ways = List<Way>()
+      for _ in 0..2 + rng.below(2) {
+        ways.push(random_way(edit rng, 3).map(one => need(start + one.topic, one.options)))
+      }
+
+      ending_at[start + 2].push(ways)
+    }
+
+    var chosen = List<Size>()
+    least = least_cost(edit chosen, 3, ending_at)
+    demands = ending_at.flat_map(some_demands => some_demands)
+    for cache_limit in [0, 10, max_known_demands] {
+      found = cheapest(List<Size>.filled(topic_count, 3), demands, cache_limit)
+      expect found.map(options => cost_of(options)) == least
+      if found is some(options) { expect meets(options, demands) }
+    }
+  }
+}
+
+test "a plan is found exactly when it's under the budget, whatever budgets came before" {
+  // Each triangle needs two changes, though its floor only counts one.
+  var demands = List<Demand>()
+  for (a, b) in [(0, 1), (1, 2), (0, 2), (3, 4), (4, 5), (3, 5)] {
+    demands.push([[need(a, [1])], [need(b, [1])]])
+  }
+
+  for first_budget in 0..50 {
+    for budget in 0..50 {
+      var search = Search { option_counts: List.filled(6, 2), change_cost: 9, cache_limit: 100 }
+      _ = search.solve(demands, first_budget)
+      expect search.solve(demands, budget)?.cost == if budget > 40 { 40 } else { none }
+    }
+  }
+}
+
+test "the cache starts again at its limit" {
+  var search = Search { option_counts: [2], change_cost: 2, cache_limit: 10 }
+  for topic in 0..100 { search.remember([[[need(topic, [1])]]], :at_least(1)) }
+  expect 1 <= search.known.size <= 11
 }
