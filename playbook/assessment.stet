@@ -3,7 +3,8 @@
 import ./deals { Deal, Effective }
 import ./limits { Basis }
 import ./promises {
-  avoids, can_be_signed, holds, is_covered, is_for_counsel, is_outside, needs_counsel, reaches,
+  avoids, can_be_signed, covers, holds, is_covered, is_for_counsel, is_outside, needs_counsel,
+  reaches,
 }
 import ./positions { Concession, Fallback, Playbook, Rule }
 
@@ -134,6 +135,7 @@ fn is_conceded(concession: Concession, playbook: Playbook, deal: Deal) -> Bool {
 
 pub fn uncovered_topics(playbook: Playbook, deal: Deal) -> List<Text> {
   claim result.is_empty() == is_covered(playbook, deal)
+  claim every topic: Text { result.has(topic) == not covers(topic, playbook, deal) }
 
   deal.topics().filter(
     topic => not playbook.rules.has(topic)

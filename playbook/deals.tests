@@ -51,3 +51,9 @@ test "each amendment prevails, under a name of its own" {
   expect deal.sources("notice").map(source => source.document)
     == ["Counterproposal 2", "Counterproposal", "Main"]
 }
+
+test "an amendment is a rank of its own, whose name no other document has" {
+  deal = deal_of([[document("Counterproposal 2", []), document("Counterproposal", [])]])
+  amendment = Document { name: "Counterproposal 3", kind: :amendment, terms: Map() }
+  expect deal.amended([]).ranks == [[amendment], deal.ranks[0]]
+}

@@ -53,7 +53,12 @@ pub type Counterproposal = reviews.Counterproposal
 pub type Review = reviews.Review
 
 // Says whether to sign the deal, negotiate or refer it to counsel, and what to propose instead.
-pub fn review(playbook: Playbook, deal: Deal) -> Review { reviews.review(playbook, deal) }
+pub fn review(playbook: Playbook, deal: Deal) -> Review {
+  // So all that's proved of a review holds for the library's users.
+  claim identical(result, reviews.review(playbook, deal))
+
+  reviews.review(playbook, deal)
+}
 
 // These read and write the JSON that README.md describes.
 pub fn read_playbook(source: [u8]) -> Playbook fails json.Error | PlaybookError {

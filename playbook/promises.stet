@@ -70,9 +70,11 @@ pub spec fn has_no_clash(playbook: Playbook, deal: Deal) -> Bool {
 
 // Each topic that a document mentions has a rule, is ignored on purpose, or has been struck.
 pub spec fn is_covered(playbook: Playbook, deal: Deal) -> Bool {
-  every topic: Text {
-    playbook.rules.has(topic)
-      or playbook.ignored_topics.has(topic)
-      or deal.effective(topic) is :unstated | :stated(:struck)
-  }
+  every topic: Text { covers(topic, playbook, deal) }
+}
+
+pub spec fn covers(topic: Str, playbook: Playbook, deal: Deal) -> Bool {
+  playbook.rules.has(topic)
+    or playbook.ignored_topics.has(topic)
+    or deal.effective(topic) is :unstated | :stated(:struck)
 }

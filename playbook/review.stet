@@ -4,7 +4,7 @@ import ./assessment { Assessment, assess, uncovered_topics }
 import ./counter
 import ./deals { Change, Deal }
 import ./positions { Playbook }
-import ./promises { can_be_signed, is_covered, needs_counsel }
+import ./promises { can_be_signed, covers, is_covered, needs_counsel }
 
 pub type Verdict = sign | negotiate | refer
 
@@ -29,6 +29,12 @@ pub fn review(playbook: Playbook, deal: Deal) -> Review {
 
   claim if result.counterproposal is some(offered) {
     offered.is_complete() == is_covered(playbook, deal)
+  }
+
+  claim if result.counterproposal is some(offered) {
+    every topic: Text {
+      offered.left_open.has(topic) == not covers(topic, playbook, deal)
+    }
   }
 
   // Nobody is left to negotiate what's for counsel, or to do it with nothing to propose.

@@ -59,6 +59,12 @@ test "a topic with no rule leaves the counterproposal incomplete" {
   expect review_order([("audit", days(5))]).counterproposal is none
 }
 
+test "each topic with no rule is referred, and left open" {
+  found = review_order([("audit", days(5)), ("notice", days(10)), ("escrow", :choice("yes"))])
+  expect found.assessment.referrals == [:uncovered("audit"), :uncovered("escrow")]
+  expect found.counterproposal?.left_open == ["audit", "escrow"]
+}
+
 test "a deal that no change mends is referred" {
   // At these fees, 12 months is more than 100,000.
   var draft = buyer()
