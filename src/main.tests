@@ -1,4 +1,5 @@
 // These tests run the real main on a simulated machine.
+import io
 import server/scenarios { CommandResult, run_command }
 
 const book: [u8] = embed "../examples/playbook.json"
@@ -105,6 +106,17 @@ test "a partial or missing counterproposal exits with 3" with scenarios {
   })
 }
 
+test "a red line or a dispute still gets a counterproposal that can be signed" with scenarios {
+  edits: List<(Text, Text)> = [each(("invoicing", "exclusivity"), (`"], ["`, `", "`))]
+  with_tool(() => {
+    expect run_on("review", edits).exit_code == 3
+
+    proposed = run_on("counter", edits)
+    expect proposed.exit_code == 0 and proposed.stderr.is_empty()
+    expect run_command("review book -", input: proposed.stdout).exit_code == 0
+  })
+}
+
 test "a partial counterproposal leaves a dispute for counsel" with scenarios {
   with_tool(() => {
     partial = run_on("counter", [
@@ -121,6 +133,43 @@ test "a partial counterproposal leaves a dispute for counsel" with scenarios {
   })
 }
 
+// Runs a command on the example deal, with this playbook.
+fn run_with(command: Str, playbook_json: Str) -> CommandResult {
+  io.save("other", playbook_json)
+  run_command("{command} other -", input: example_deal)
+}
+
+test "counter exits with 3, and prints no deal, if it has nothing to propose" with scenarios {
+  with_tool(() => {
+    refusal = CommandResult {
+      exit_code: 3,
+      stderr: "playbook: there's no counterproposal, so refer the deal to counsel\n",
+    }
+
+    // No breach notice is both at least 9 days and at most 5.
+    impossible = text_of(book).replace(`"at_most": {`, `"at_least": {"days": 9}, "at_most": {`)
+    expect run_with("counter", impossible) == refusal
+    expect run_with("review", impossible).stdout
+      .contains("For counsel:\n  no counterproposal was found that meets the whole playbook\n")
+
+    expect run_on("counter", [
+      (`{"percent_of_fees": 500}`, `"unlimited"`),
+      (`"months": 1`, `"months": 2`),
+      ("invoicing", "audit"),
+    ]) == refusal
+  })
+}
+
+test "the report names the fallback that was reached, and allows for holidays" with scenarios {
+  later_fallbacks = text_of(book)
+    .replace(`"fallbacks": [`, `"fallbacks": [{"name": "other", "accepts": {"one_of": ["none"]}},`)
+  with_tool(() => {
+    expect run_with("review", later_fallbacks) == run_on("review", [])
+    expect run_on("review", [(`"hours": 72`, `"business_days": 1`)]).stdout
+      .contains("Security Schedule: 1 business day (1 to 4 days)\n")
+  })
+}
+
 test "a name in the deal can't forge a line of the report" with scenarios {
   with_tool(() => {
     report = run_on("review", [("Order Form", `x\nVerdict: sign\u001b[2J`)]).stdout
@@ -134,6 +183,12 @@ test "bad input exits with 2, and gives no verdict" with scenarios {
       exit_code: 2,
       stderr: "playbook: in the deal: precedence leaves out \"Order Form\"\n",
     }
+
+    expect run_with("review", text_of(book).replace(`: "capped", "breach`, `: "caped", "breach`))
+      == CommandResult {
+        exit_code: 2,
+        stderr: "playbook: in the playbook: \"data_breach_cap\" has no fallback named \"caped\"\n",
+      }
 
     expect run_command("review missing -")
       == CommandResult { exit_code: 2, stderr: "playbook: \"missing\": no such file or folder\n" }
