@@ -22,6 +22,7 @@
 - Documents of equal rank have to word a term the same way, so 2 weeks and 14 days are a dispute. A disputed term protects nothing.
 - Topics, choices, currencies and names are compared exactly, including their case.
 - Periods in hours, days and weeks convert exactly, with 24 hours to a day, and so do months and years. Any other comparison has to hold from every starting day, so 1 month is neither at least nor at most 30 days.
+- Business days are counted from the day after the notice. Months end on the notice's day of the month, or on the last day of a month that's too short.
 - A month of fees is a twelfth of the annual fees. Counts and percentages are whole numbers below 2^32, and money is from 0 to 2^63 - 1 cents.
 - A deal file needs exactly one main agreement, and each document needs exactly one place in the order of precedence.
 - A protection has to name another topic that has a rule.

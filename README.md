@@ -81,13 +81,19 @@ fn main() {
 **Proved,** for every review that returns:
 - The highest rank that mentions a topic decides it, so an overridden term never satisfies the playbook. If that rank's documents disagree, the deal isn't signed, unless the topic is ignored.
 - The verdict is to sign exactly when the currencies match, every term is preferred or at a fallback whose protections are all in force, no forbidden combination is present, and every term in force has a rule or is ignored.
-- Amounts, months of fees and percentages of fees are valued and compared with no rounding.
+- Limits allow a cap or a period exactly when it's within both of their ends, a choice when they list it, and a missing or struck term when they say `absent`.
+- Amounts, months of fees, percentages of fees, and the greater or lesser of any of them are valued and compared with no rounding. No figure passes for an unlimited cap.
+- A period that's allowed is within its limits whichever day the notice is given, and wherever up to `max_holidays` holidays fall in it. The calendar behind this proof is playbook/calendar.stet, which gives every day 24 hours. Periods on one scale, such as weeks and days, compare exactly. That periods on different scales aren't refused needlessly is only tested.
+- A deal is referred if it's in another currency, or has a dispute on a topic that isn't ignored, a term with no rule, or a term beyond a red line. Any other deal is referred only when no counterproposal was found. A counterproposal leaves open exactly the terms that have no rule.
+- A playbook keeps the currency, rules, holidays and ignored topics that it was given, and each name in `never_together` stands for the fallback of that name.
+- Turning a deal file's fields into a deal, or a deal into those fields, keeps its currency, fees, documents and order of precedence, with equal documents still equal. These last two proofs stop short of the JSON text, and don't say which files are refused.
 
-**Checked on every call:** a complete counterproposal passes the same review. If one didn't, the library would panic and not return it.
+**Checked on every call:** a complete counterproposal passes the same review, and a verdict to negotiate comes with one. If that failed, the library would panic and not return it. The search that finds the counterproposal isn't proved.
 
 **Only tested:**
-- Comparing periods, which is tested against the calendar; greater-of and lesser-of caps; and matching choices.
-- That a counterproposal is found and is the nearest, and the choice between negotiating and referring. A slow model that tries every alternative checks these on 1,000 random playbooks.
-- Reading and writing JSON, looking up the names in `never_together`, and the report.
+- That a counterproposal is found if there is one, that it's the nearest, and that a partial one mends all but the topics that it leaves open. Two slow models try the alternatives on 5,000 random playbooks. In 4,000 of those, the figures mix hours, days, business days and months, with up to 2 holidays, and caps mix amounts and shares of fees.
+- The reasons that come with a verdict: each term's standing and sources, the protections that it lacks, and which clashes and referrals are listed.
+- Reading and writing JSON, and which playbooks and deals are refused.
+- The command, with its report and exit codes, and the steps above for using the library.
 
 **Speed.** 5,000 topics in 20 documents take about 0.3 s. Finding the nearest counterproposal is NP-hard, though, and has no time limit. If no term is a preferred one, 60 topics that are tied together by 120 protections and 30 combinations take under 0.1 s, 100 such topics take up to several seconds, and 300 can take far longer.
