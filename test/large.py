@@ -1,6 +1,6 @@
 #!/usr/bin/env python3
-# Runs large and tangled playbooks through the built program, $PROGRAM. Each has to get a
-# counterproposal that can be signed, within the time limit.
+# Runs large and tangled playbooks through the built program, $PROGRAM. Within the time limit, each
+# has to get a counterproposal that can be signed, or be referred if its rules conflict.
 import json, os, random, subprocess, time
 
 rng = random.Random(1)
@@ -15,7 +15,24 @@ def run(command, deal):
     return subprocess.run(args, input=deal, capture_output=True, text=True, timeout=50)
 
 
-def check(topic_count, document_count, protection_count, combination_count):
+# At these fees no deposit is a preferred one, and its fallback needs a cap that's too high.
+annual_fees = 1_200_000
+conflicting_rules = {
+    "cap": {"preferred": {"cap": {"at_most": {"amount": 1_000_000}}}},
+    "deposit": {
+        "preferred": {"cap": {"at_least": {"months_of_fees": 1}, "at_most": {"amount": 50_000}}},
+        "fallbacks": [
+            {
+                "name": "small",
+                "accepts": {"cap": {"at_most": {"amount": 50_000}}},
+                "requires": {"cap": {"cap": {"at_least": {"months_of_fees": 12}}}, "topic 0": at_least(1)},
+            }
+        ],
+    },
+}
+
+
+def check(topic_count, document_count, protection_count, combination_count, has_conflict=False):
     topics = [f"topic {n}" for n in range(topic_count)]
     rules = {
         topic: {
@@ -30,6 +47,8 @@ def check(topic_count, document_count, protection_count, combination_count):
     combinations = [
         {topic: rng.choice("12") for topic in rng.sample(topics, 2)} for _ in range(combination_count)
     ]
+    if has_conflict:
+        rules.update(conflicting_rules)
     with open("playbook.json", "w") as file:
         json.dump({"currency": "USD", "rules": rules, "never_together": combinations}, file)
 
@@ -43,11 +62,16 @@ def check(topic_count, document_count, protection_count, combination_count):
         for n in range(document_count)
     ]
     precedence = [[document["name"]] for document in documents]
-    deal = {"currency": "USD", "annual_fees": 1, "precedence": precedence, "documents": documents}
+    deal = {"currency": "USD", "annual_fees": annual_fees, "precedence": precedence, "documents": documents}
 
     started = time.time()
-    assert run("review", json.dumps(deal)).returncode == 1
+    reviewed = run("review", json.dumps(deal))
     print(f"{topic_count} topics, {document_count} documents: {time.time() - started:.2f} s")
+    if has_conflict:
+        assert reviewed.returncode == 3 and "no counterproposal was found" in reviewed.stdout
+        return
+
+    assert reviewed.returncode == 1
     proposed = run("counter", json.dumps(deal))
     assert proposed.returncode == 0 and run("review", proposed.stdout).returncode == 0
 
@@ -55,3 +79,7 @@ def check(topic_count, document_count, protection_count, combination_count):
 check(topic_count=60, document_count=3, protection_count=120, combination_count=30)
 check(topic_count=100, document_count=3, protection_count=200, combination_count=50)
 check(topic_count=5000, document_count=20, protection_count=500, combination_count=200)
+
+# With this draw, the conflict is at the edge of the tangle, where a search comes to it last.
+rng.seed(0)
+check(topic_count=60, document_count=3, protection_count=120, combination_count=30, has_conflict=True)
