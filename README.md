@@ -96,4 +96,4 @@ fn main() {
 - Reading and writing JSON, and which playbooks and deals are refused.
 - The command, with its report and exit codes, and the steps above for using the library.
 
-**Speed.** 5,000 topics in 20 documents take about 0.3 s. Finding the nearest counterproposal is NP-hard, though, and has no time limit. If no term is a preferred one, 60 topics that are tied together by 120 protections and 30 combinations take under 0.1 s, 100 such topics take up to several seconds, and 300 can take far longer.
+**Speed.** 5,000 topics in 20 documents take about half a second. Finding the nearest counterproposal is NP-hard, though, and has no time limit, and the verdict waits for it. If no term is a preferred one, 60 topics that are tied together by 120 protections and 30 combinations take under half a second, whether or not some rules conflict. 100 such topics take up to 10 s, 150 take up to a minute, and 300 can take far longer.

@@ -4,7 +4,8 @@
 // further from it. The cheapest choice changes the fewest topics, and then takes the fewest steps.
 //
 // The problem is NP-hard, so this is a branch and bound. It stays quick on real playbooks because
-// it solves demands that share no topic apart, and remembers each group that it has solved.
+// it solves demands that share no topic apart, remembers each group that it has solved, and turns
+// first to the topics that have led to dead ends.
 
 // The topic has to take one of these options, which are in rising order.
 pub data Need { topic: Size, options: List<Size> }
@@ -43,6 +44,7 @@ type Search {
   cache_limit: Int,
   known: Map<List<Demand>, Known> = Map(),
   known_demands: Int = 0,
+  dead_ends: Map<Size, Int> = Map(),  // how often none of a topic's options led to a plan
 }
 
 // Starting the cache again at this size keeps it to a few hundred megabytes. It changes no answer.
@@ -64,8 +66,9 @@ fn Search.price(self, option: Size) -> Int {
 
 // Returns the cheapest plan, if it costs less than the budget.
 fn Search.solve(edit self, take demands: List<Demand>, budget: Int) -> Plan? {
+  // If a small group has no plan, the large ones needn't be solved at all.
+  groups = independent_groups(demands).sorted_by(group => group.size)
   var reserved = 0
-  groups = independent_groups(demands)
   floors = groups.map(group => @floor(group))
   for floor in floors { reserved += floor.total }
   if reserved >= budget { return none }
@@ -88,7 +91,7 @@ fn Search.solve_group(edit self, group: List<Demand>, floor: Floor, budget: Int)
     else => {}
   }
 
-  topic = busiest_topic(group) else return Plan {}
+  topic = @next_topic(group) else return Plan {}
   var best: Plan? = none, limit = budget
   unpaid = floor.unpaid[topic]
   for option in List<Size>.filled_by(unpaid.size, at => at).sorted_by(at => unpaid[at]) {
@@ -104,6 +107,7 @@ fn Search.solve_group(edit self, group: List<Demand>, floor: Floor, budget: Int)
     best = plan
   }
 
+  if best is none { @dead_ends.increment(topic) }
   @remember(group, if best is some(plan) { :best(plan) } else { :at_least(budget) })
   best
 }
@@ -196,9 +200,12 @@ fn topics_to_change(demand: Demand) -> List<Size> {
   demand.flat_map(way => way.filter(need => not need.is_met_already()).map(need => need.topic))
 }
 
-// Of the topics that could help an unmet demand, returns the one that's named most, since settling
-// it is likeliest to split the group. Returns none if every demand is met.
-fn busiest_topic(demands: [Demand]) -> Size? {
+// Returns a topic that could help an unmet demand, or none if every demand is met.
+//
+// The one with the most dead ends comes first, or a conflict among a few topics would be found
+// again under every choice of the others. After that it's the one that's named most, since settling
+// it is likeliest to split the group.
+fn Search.next_topic(self, demands: [Demand]) -> Size? {
   var mentions = Map<Size, Int>(), helpful = List<Size>()
   for demand in demands {
     for way in demand {
@@ -208,7 +215,7 @@ fn busiest_topic(demands: [Demand]) -> Size? {
     if not is_met_already(demand) { helpful.extend(topics_to_change(demand)) }
   }
 
-  helpful.max_by(topic => mentions[topic])
+  helpful.max_by(topic => (@dead_ends.get(topic) else 0, mentions[topic]))
 }
 
 // Returns what's left to meet once a topic takes an option, or none if a demand can't be met.
