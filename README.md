@@ -80,11 +80,11 @@ fn main() {
 ## How sure it is
 **Proved,** for every review that returns:
 - The highest rank that mentions a topic decides it, so an overridden term never satisfies the playbook. If that rank's documents disagree, the deal isn't signed, unless the topic is ignored.
-- The verdict is to sign exactly when the currencies match, every term is preferred or at a fallback whose protections are all in force, no forbidden combination is present, and every term in force has a rule or is ignored.
+- The verdict is to sign exactly when the currencies match, every term is preferred or at a fallback whose protections are all in force, no forbidden combination is present, and every term in force has a rule or is ignored. A term counts as the best position that it reaches, so one that also meets an earlier fallback escapes a combination that names a later one.
 - Limits allow a cap or a period exactly when it's within both of their ends, a choice when they list it, and a missing or struck term when they say `absent`.
 - Amounts, months of fees, percentages of fees, and the greater or lesser of any of them are valued and compared with no rounding. No figure passes for an unlimited cap.
-- A period that's allowed is within its limits whichever day the notice is given, and wherever up to `max_holidays` holidays fall in it. The calendar behind this proof is playbook/calendar.stet, which gives every day 24 hours. Periods on one scale, such as weeks and days, compare exactly. That periods on different scales aren't refused needlessly is only tested.
-- A deal is referred if it's in another currency, or has a dispute on a topic that isn't ignored, a term with no rule, or a term beyond a red line. Any other deal is referred only when no counterproposal was found. A counterproposal leaves open exactly the terms that have no rule.
+- A period that's allowed is within its limits whichever day the notice is given, and wherever up to `max_holidays` holidays fall in it. The calendar behind this proof is playbook/calendar.stet, which gives every day 24 hours, and ends a period at the time of day that it began. Periods on one scale, such as weeks and days, compare exactly. That periods on different scales aren't refused needlessly is only tested.
+- A deal is referred if it's in another currency, or has a dispute on a topic that isn't ignored, a term with no rule, or a term beyond a red line. Any other deal is referred only when no counterproposal was found. A counterproposal leaves open exactly the terms that have no rule and aren't ignored.
 - A playbook keeps the currency, rules, holidays and ignored topics that it was given, and each name in `never_together` stands for the fallback of that name.
 - Turning a deal file's fields into a deal, or a deal into those fields, keeps its currency, fees, documents and order of precedence, with equal documents still equal. These last two proofs stop short of the JSON text, and don't say which files are refused.
 
@@ -92,6 +92,7 @@ fn main() {
 
 **Only tested:**
 - That a counterproposal is found if there is one, that it's the nearest, and that a partial one mends all but the topics that it leaves open. Two slow models try the alternatives on 5,000 random playbooks. In 4,000 of those, the figures mix hours, days, business days and months, with up to 2 holidays, and caps mix amounts and shares of fees.
+- That 60 linked topics get their verdict promptly, even where rules conflict or protections pull both ways.
 - The reasons that come with a verdict: each term's standing and sources, the protections that it lacks, and which clashes and referrals are listed.
 - Reading and writing JSON, and which playbooks and deals are refused.
 - The command, with its report and exit codes, and the steps above for using the library.
