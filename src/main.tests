@@ -11,15 +11,18 @@ fn with_tool(scene: fn()) {
 
 fn text_of(file: [u8]) -> Text { file.utf8() else panic("the examples are text") }
 
-// Runs a command on the example deal, after these replacements in its JSON.
-fn run_on(command: Str, edits: [(Text, Text)]) -> CommandResult {
-  var deal = text_of(example_deal)
+fn edited(take text: Text, edits: [(Text, Text)]) -> Text {
   for (from, to) in edits {
-    expect deal.contains(from)
-    deal = deal.replace(from, to)
+    expect text.contains(from)
+    text = text.replace(from, to)
   }
 
-  run_command("{command} book -", input: deal)
+  text
+}
+
+// Runs a command on the example deal, after these replacements in its JSON.
+fn run_on(command: Str, edits: [(Text, Text)]) -> CommandResult {
+  run_command("{command} book -", input: edited(text_of(example_deal), edits))
 }
 
 test "the example deal needs negotiating" with scenarios {
@@ -167,6 +170,137 @@ test "the report names the fallback that was reached, and allows for holidays" w
     expect run_with("review", later_fallbacks) == run_on("review", [])
     expect run_on("review", [(`"hours": 72`, `"business_days": 1`)]).stdout
       .contains("Security Schedule: 1 business day (1 to 4 days)\n")
+  })
+}
+
+// Which of the cap's two fallbacks asks for more depends on the deal's fees.
+const cap_book = `
+  {"currency": "USD", "rules": {
+    "liability_cap": {"preferred": {"cap": {"at_least": {"months_of_fees": 24}}}, "fallbacks": [
+      {"name": "fixed sum", "accepts": {"cap": {"at_least": {"amount": 250000}}}},
+      {"name": "one year", "accepts": {"cap": {"at_least": {"months_of_fees": 12}}}}]},
+    "breach_notice": {"preferred": {"period": {"at_most": {"hours": 48}}}, "fallbacks": [
+      {"name": "slow", "accepts": {"period": {"at_most": {"days": 5}}}}]}},
+  "never_together": [{"liability_cap": "one year", "breach_notice": "slow"}]}
+  `
+
+const cap_deal = `
+  {"currency": "USD", "annual_fees": 500000, "precedence": [["MSA"]], "documents": [
+    {"name": "MSA", "kind": "main_agreement", "terms": {
+      "liability_cap": {"cap": {"months_of_fees": 6}}, "breach_notice": {"period": {"days": 5}}}}]}
+  `
+
+// Runs a command on those two, after these replacements in each.
+fn run_on_caps(
+  command: Str,
+  book_edits: [(Text, Text)],
+  deal_edits: [(Text, Text)],
+) -> CommandResult {
+  io.save("other", edited(cap_book, book_edits))
+  run_command("{command} other -", input: edited(cap_deal, deal_edits))
+}
+
+test "a combination applies where an earlier fallback hides the one that it names" with scenarios {
+  expected = `
+    Verdict: negotiate
+
+    Terms:
+      liability_cap: fallback "fixed sum"
+        MSA: 6 months of fees (USD 250,000.00)
+      breach_notice: fallback "slow"
+        MSA: 5 days
+
+    Not acceptable together:
+      liability_cap at "one year" or worse, with breach_notice at "slow" or worse
+
+    Counterproposal:
+      breach_notice: 48 hours
+    `
+  with_tool(() => {
+    expect run_on_caps("review", [], []) == CommandResult { exit_code: 1, stdout: expected + "\n" }
+  })
+}
+
+test "an earlier fallback that asks for a cent more hides nothing" with scenarios {
+  expected = `
+    Verdict: sign
+
+    Terms:
+      liability_cap: fallback "fixed sum"
+        MSA: USD 250,000.00
+      breach_notice: fallback "slow"
+        MSA: 5 days
+    `
+  fixed_sum: (Text, Text) = (`{"months_of_fees": 6}`, `{"amount": 250000}`)
+  with_tool(() => {
+    expect run_on_caps("review", [], [("500000", "249999.99"), fixed_sum])
+      == CommandResult { exit_code: 0, stdout: expected + "\n" }
+    expect run_on_caps("review", [], [("500000", "250000"), fixed_sum]).exit_code == 1
+  })
+}
+
+const law_rule = `
+  "governing_law": {"preferred": {"one_of": ["New York"]}, "fallbacks": [
+    {"name": "their state", "accepts": {"one_of": ["Texas"]}}]}
+  `
+
+// These list 6 months of fees before 12, and add a rule for the governing law.
+const misordered: List<(Text, Text)> = [
+  ("fixed sum", "half a year"),
+  (`{"amount": 250000}`, `{"months_of_fees": 6}`),
+  (`{"days": 5}}}}]}`, `{"days": 5}}}}]}, ` + law_rule),
+]
+
+test "a counterproposal does better than a fallback that hides the named one" with scenarios {
+  expected = `
+    Verdict: negotiate
+
+    Terms:
+      liability_cap: fallback "half a year"
+        MSA: 12 months of fees (USD 120,000.00)
+      breach_notice: fallback "slow"
+        MSA: 5 days
+      governing_law: fallback "their state"
+        MSA: "Texas"
+
+    Not acceptable together:
+      liability_cap at "one year" or worse, with breach_notice at "slow" or worse
+      liability_cap at "one year" or worse, with governing_law at "their state" or worse
+
+    Counterproposal:
+      liability_cap: 24 months of fees (USD 240,000.00)
+    `
+  book_edits = misordered
+    + [(`"slow"}]`, `"slow"}, {"liability_cap": "one year", "governing_law": "their state"}]`)]
+  with_tool(() => {
+    expect run_on_caps("review", book_edits, [
+      ("500000", "120000"),
+      (`"months_of_fees": 6`, `"months_of_fees": 12`),
+      (`{"days": 5}}`, `{"days": 5}}, "governing_law": {"choice": "Texas"}`),
+    ]) == CommandResult { exit_code: 1, stdout: expected + "\n" }
+  })
+}
+
+test "an earlier fallback that requires a further protection hides nothing" with scenarios {
+  expected = `
+    Verdict: sign
+
+    Terms:
+      liability_cap: fallback "half a year"
+        MSA: 6 months of fees (USD 60,000.00)
+      breach_notice: fallback "slow"
+        MSA: 5 days
+      governing_law: preferred
+        MSA: "New York"
+    `
+  book_edits = misordered + [
+    (`"half a year",`, `"half a year", "requires": {"governing_law": {"one_of": ["New York"]}},`),
+  ]
+  with_tool(() => {
+    expect run_on_caps("review", book_edits, [
+      ("500000", "120000"),
+      (`{"days": 5}}`, `{"days": 5}}, "governing_law": {"choice": "New York"}`),
+    ]) == CommandResult { exit_code: 0, stdout: expected + "\n" }
   })
 }
 
