@@ -110,6 +110,36 @@ pub fn Measures.allows(self, limits: Limits, effective: Effective) -> Bool {
   }
 }
 
+// Says whether `wide` allows each kind of term that `narrow` does, with ends that are no stricter.
+pub fn Measures.covers(self, wide: Limits, narrow: Limits) -> Bool {
+  if narrow.absent and not wide.absent { return false }
+  if narrow.one_of.any(choice => not wide.one_of.has(choice)) { return false }
+
+  if narrow.cap is some(inner) {
+    outer = wide.cap else return false
+    if outer.at_least is some(low) and @size(inner.at_least else return false) < @size(low) {
+      return false
+    }
+
+    if outer.at_most is some(high) and @size(inner.at_most else return false) > @size(high) {
+      return false
+    }
+  }
+
+  if narrow.period is some(inner) {
+    outer = wide.period else return false
+    if outer.at_least is some(low) and not @never_outlasts(low, inner.at_least else return false) {
+      return false
+    }
+
+    if outer.at_most is some(high) and not @never_outlasts(inner.at_most else return false, high) {
+      return false
+    }
+  }
+
+  true
+}
+
 // Returns how far apart two caps or two periods are, and none for any other terms.
 pub fn Measures.gap(self, from: Term, to: Term) -> Int? {
   match (from, to) {

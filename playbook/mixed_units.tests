@@ -115,6 +115,37 @@ fn Maker.draft(edit self, max_holidays: u8) -> Draft {
   draft
 }
 
+// Makes a playbook in which a combination names the last of three fallbacks on each topic. That one
+// copies parts of an earlier one, so it's often hidden, and often escapes by a single figure.
+fn Maker.overlapping_draft(edit self, max_holidays: u8) -> Draft {
+  var draft = Draft { currency: "USD", rules: Map(), ignored_topics: ["address"], max_holidays }
+  for topic in ruled_topics {
+    var rule = Rule { preferred: @limits(topic) }
+    for name in ["0", "1"] {
+      var fallback = Fallback { name, accepts: @limits(topic) }
+      for other in ruled_topics {
+        if other != topic and @one_in(4) { fallback.requires[other] = @limits(other) }
+      }
+
+      rule.fallbacks.push(fallback)
+    }
+
+    var last = Fallback { ..rule.fallbacks[@rng.below(2)], name: "2" }
+    if @one_in(2) { last.accepts = @limits(topic) }
+    for other in ruled_topics {
+      if other != topic and @one_in(4) { last.requires[other] = @limits(other) }
+    }
+
+    rule.fallbacks.push(last)
+    draft.rules[topic] = rule
+    draft.never_together.push(
+      Map.of(ruled_topics.filter(other => other != topic), other => (other, "2"))
+    )
+  }
+
+  draft
+}
+
 fn Maker.term(edit self, topic: Str) -> Term {
   match @rng.below(12) {
     0 => :struck
@@ -185,11 +216,25 @@ fn Model.standing(self, topic: Str, terms: Terms) -> Standing {
   standing
 }
 
-// Each fallback is named for its place.
+fn Model.hides(self, earlier: Fallback, later: Fallback) -> Bool {
+  @measures.covers(earlier.accepts, later.accepts)
+    and earlier.requires.all(
+      (topic, wide) => later.requires.get(topic) is some(narrow) and @measures.covers(wide, narrow)
+    )
+}
+
+// A term at this fallback makes the named concession if the named one, or one that hides it, is
+// listed no later.
+fn Model.concedes(self, topic: Str, at: Size, name: Str) -> Bool {
+  fallbacks = @draft.rules[topic].fallbacks
+  named = fallbacks.first_where(fallback => fallback.name == name) else panic("it's a real name")
+  fallbacks[..=at].any(fallback => fallback.name == name or @hides(fallback, named))
+}
+
 fn Model.clash_count(self, terms: Terms) -> Int {
   @draft.never_together.count(names => names.all((topic, name) => match @standing(topic, terms) {
     :preferred => false
-    :fallback(at) => "{at}" >= name
+    :fallback(at) => @concedes(topic, at, name)
     :unprotected(_, _) | :outside => true
   }))
 }
@@ -360,4 +405,19 @@ test "reviews agree with the model where units differ" {
   }
 
   expect Verdict.all.all(verdict => verdicts[verdict] >= 20)
+}
+
+test "reviews agree with the model where fallbacks overlap" {
+  holidays = each(0..3)
+  periods = each(short_periods, long_periods)
+  measures = Measures.new(annual_fees, holidays)
+
+  var verdicts = Map<Verdict, Int>()
+  for seed in 0..150 {
+    var maker = Maker { rng: random.new(u64(3 * seed + holidays)), periods }
+    model = Model { draft: maker.overlapping_draft(u8(holidays)), measures }
+    verdicts.increment(model.check(maker.deal()))
+  }
+
+  expect Verdict.all.all(verdict => verdicts[verdict] >= 5)
 }

@@ -58,6 +58,26 @@ fn Model.place(self, topic: Size, values: [Value]) -> Size? {
   )
 }
 
+fn Band.covers(self, other: Band) -> Bool {
+  @low <= other.low and other.high <= @high and (@absent or not other.absent)
+}
+
+// Returns the place of the first fallback that hides the named one, or else the named one's own.
+fn Model.counts_as(self, topic: Size, named: Size) -> Size {
+  later = @ladders[topic][named]
+  for place in 1..named {
+    earlier = @ladders[topic][place]
+    requires_no_more = earlier.requires.all(
+      ((protection, wide)) => later.requires.any(
+        ((other, narrow)) => other == protection and wide.covers(narrow)
+      )
+    )
+    if earlier.band.covers(later.band) and requires_no_more { return place }
+  }
+
+  named
+}
+
 fn Model.accepts(self, values: [Value]) -> Bool {
   for topic in 0..topics.size {
     if @place(topic, values) is none { return false }
@@ -65,7 +85,8 @@ fn Model.accepts(self, values: [Value]) -> Bool {
 
   not @combinations.any(
     members => members.all(
-      ((topic, place)) => @place(topic, values) is some(reached) and reached >= place
+      ((topic, place)) => @place(topic, values) is some(reached)
+        and reached >= @counts_as(topic, place)
     )
   )
 }

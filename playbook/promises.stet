@@ -2,7 +2,7 @@
 // code that it judges.
 
 import ./deals { Deal }
-import ./limits { Basis }
+import ./limits { Basis, CapRange, Limits, PeriodRange }
 import ./positions { Concession, Fallback, Playbook, Rule }
 
 pub spec fn can_be_signed(playbook: Playbook, deal: Deal) -> Bool {
@@ -56,10 +56,56 @@ spec fn meets_every_rule(playbook: Playbook, deal: Deal) -> Bool {
   }
 }
 
-// The deal does better than this concession.
+// Each end that `wide` sets is also set by `narrow`, at least as strictly.
+pub spec fn cap_ends_cover(wide: CapRange, narrow: CapRange, basis: Basis) -> Bool {
+  fees = basis.annual_fees
+  (if wide.at_least is some(low) {
+    narrow.at_least is some(other) and other.worth(fees) >= low.worth(fees)
+  })
+    and (if wide.at_most is some(high) {
+      narrow.at_most is some(other) and other.worth(fees) <= high.worth(fees)
+    })
+}
+
+pub spec fn period_ends_cover(wide: PeriodRange, narrow: PeriodRange, basis: Basis) -> Bool {
+  (if wide.at_least is some(low) {
+    narrow.at_least is some(other) and low.is_at_most(other, basis.holidays)
+  })
+    and (if wide.at_most is some(high) {
+      narrow.at_most is some(other) and other.is_at_most(high, basis.holidays)
+    })
+}
+
+pub spec fn limits_cover(wide: Limits, narrow: Limits, basis: Basis) -> Bool {
+  (if narrow.cap is some(inner) {
+    wide.cap is some(outer) and cap_ends_cover(outer, inner, basis)
+  })
+    and (if narrow.period is some(inner) {
+      wide.period is some(outer) and period_ends_cover(outer, inner, basis)
+    })
+    and (every choice in narrow.one_of { wide.one_of.has(choice) })
+    and (if narrow.absent { wide.absent })
+}
+
+// The earlier fallback accepts all that the later one does, and requires no more.
+pub spec fn hides(earlier: Fallback, later: Fallback, basis: Basis) -> Bool {
+  limits_cover(earlier.accepts, later.accepts, basis)
+    and every protection, limits in earlier.requires {
+      later.requires.get(protection) is some(other) and limits_cover(limits, other, basis)
+    }
+}
+
+// The place of the first fallback that hides the one at `named`, or `named` if none does.
+pub spec fn counts_as(rule: Rule, named: Size, basis: Basis) -> Size {
+  later = rule.fallbacks.get(named) else return named
+  rule.fallbacks[..named].find_where(earlier => hides(earlier, later, basis)) else named
+}
+
+// The deal does better than this concession, and than any fallback that hides it.
 pub spec fn avoids(concession: Concession, playbook: Playbook, deal: Deal) -> Bool {
+  basis = agreed_basis(playbook, deal)
   playbook.rules.get(concession.topic) is some(rule)
-    and reaches(concession.topic, rule, concession.at, deal, agreed_basis(playbook, deal))
+    and reaches(concession.topic, rule, counts_as(rule, concession.at, basis), deal, basis)
 }
 
 pub spec fn has_no_clash(playbook: Playbook, deal: Deal) -> Bool {

@@ -2,11 +2,14 @@
 // sign exactly when `can_be_signed` holds.
 
 import ./calendar { Notice, lasts }
+import ./caps { Cap }
 import ./deals { Deal, Effective, Term }
 import ./limits { Basis, Limits }
 import ./periods { Period, comparisons_hold_on_every_day }
-import ./positions { Combination, Draft, Playbook, Rule, is_named, stands_for }
-import ./promises { avoids, can_be_signed, has_no_clash, reaches }
+import ./positions {
+  Combination, Concession, Draft, Fallback, Playbook, Rule, is_named, stands_for,
+}
+import ./promises { avoids, can_be_signed, counts_as, has_no_clash, reaches }
 
 // The term stands in a document that no higher one overrides on this topic.
 spec fn prevails(deal: Deal, topic: Str, term: Term, at: Size) -> Bool {
@@ -98,7 +101,14 @@ proof fn signing_does_better(names: Combination, at: Size, playbook: Playbook, d
     spec named = names.entry_list()[place]
     prove is_named(concession, named.key, named.value, playbook.rules)
     spec rule = playbook.rules[named.key]
-    reaching_does_better(named.key, named.value, rule, concession.at, deal, basis)
+    reaching_does_better(
+      named.key,
+      named.value,
+      rule,
+      counts_as(rule, concession.at, basis),
+      deal,
+      basis,
+    )
   }
 }
 
@@ -114,6 +124,36 @@ proof fn reaching_does_better(
   require reaches(topic, rule, count, deal, basis)
 
   claim does_better_than(name, rule, deal.effective(topic), basis)
+}
+
+// The fallback takes any cap from some figure up, and nothing else, with no conditions.
+spec fn is_floor(fallback: Fallback) -> Bool {
+  fallback.accepts.cap is some(range)
+    and range.at_most is none
+    and fallback.accepts.period is none
+    and fallback.accepts.one_of.is_empty()
+    and not fallback.accepts.absent
+    and fallback.requires.is_empty()
+}
+
+// Whatever order a cap's floors are listed in, and whatever the fees make of them, a cap that's no
+// better than a concession's own figure makes that concession, unless it's a preferred one.
+pub proof fn a_lower_cap_never_escapes_a_concession(
+  playbook: Playbook,
+  deal: Deal,
+  concession: Concession,
+  offered: Cap,
+  floor: Cap,
+) {
+  require playbook.rules.get(concession.topic) is some(named)
+    and (every fallback in named.fallbacks { is_floor(fallback) })
+    and named.fallbacks.get(concession.at)?.accepts.cap?.at_least == floor
+  require deal.effective(concession.topic) == :stated(:cap(offered))
+  require offered.is_at_most(floor, deal.annual_fees)
+
+  spec basis = Basis { annual_fees: deal.annual_fees, holidays: playbook.max_holidays }
+  claim avoids(concession, playbook, deal)
+    == playbook.rules[concession.topic].preferred.allow(:stated(:cap(offered)), basis)
 }
 
 // A period that's allowed is never shorter than `at_least` or longer than `at_most`, whichever day
