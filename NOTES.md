@@ -4,7 +4,6 @@
 - **What makes a counterproposal the nearest?** The spec doesn't say. Here it's the one that changes the fewest terms, and among those, the one that asks the other side for the least. Money and time aren't weighed against each other, so asking for an unlimited cap can tie with asking for one more day's notice, and then the playbook's order decides.
 - **What goes to counsel?** The spec doesn't say. Here it's whatever the playbook can't settle: documents of equal rank that disagree, a term that the playbook doesn't cover, a term beyond a red line, a deal in another currency, and a deal that no counterproposal mends.
 - **Does rule 7 cover a contradiction on an ignored topic?** As it's worded it would, but README.md says that ignored topics aren't judged. The program follows README.md, so two equal order forms that disagree only on an ignored topic, such as invoicing, are signed. If that should go to counsel, the program has to change.
-- **Does rule 3 cover a fallback that an earlier one hides?** If a cap's fallbacks are listed as 6 months of fees and then 12, a cap of 12 months stands at the first. A combination that names the second then never applies, and the deal is signed with no warning. The program trusts that fallbacks are listed best first. It could instead refuse such a playbook, or count every fallback that a term meets.
 - **Does a last day run to its close?** Here a period ends at the time of day that it began, so 3 days, or 1 business day, passes "at most 72 hours". If a Friday morning's notice may be met on Monday evening, both should fail. Clock changes aren't allowed for either.
 - **Should a deal with no fees go to counsel?** With `annual_fees` of 0, a cap of 0.00 is "at least 24 months of fees", and is signed. That's exact, but a client may not mean it for a free pilot.
 - **Should the search ever give up?** It has no time limit, so a playbook with hundreds of densely linked topics may get no verdict (README.md, Speed). With a limit, such a deal would go to counsel, or get a counterproposal that may not be the nearest.
@@ -13,7 +12,7 @@
 ## Rules that must always hold
 1. A term that has been overridden never satisfies the playbook.
 2. A conditional concession passes only while its required protection remains in force.
-3. Concessions that I've ruled out together are never signed together.
+3. Concessions that I've ruled out together are never signed together, even where an earlier fallback hides one of them.
 4. Money caps are compared exactly in cents. Nothing is rounded in anyone's favor.
 5. A notice period passes only if it's good enough whichever day the notice is given.
 6. Any complete counterproposal passes the same review.

@@ -47,6 +47,12 @@ Both are JSON, and examples/ has one of each. A misspelled field is an error.
 
 Limits allow a term if any of their fields does: `"cap"` or `"period"` with `at_least`, `at_most` or both, `"one_of": [choices]`, and `"absent": true`.
 
+**Hidden fallbacks.** A term stands at the first fallback that it meets, so an earlier fallback can hide a later one. "At least 250,000" hides "at least 12 months of fees" once the fees reach 250,000.
+- One set of limits *covers* another if it allows each kind of term, each choice and any absence that the other does, and, for the kinds that the other allows, each end that it sets is also set by the other, at least as strictly. Ends are compared as terms are, at the deal's fees and with the playbook's holidays.
+- A fallback *hides* a later one if what it accepts covers what the later one accepts, and each protection that it requires covers one that the later one requires on the same topic.
+- A combination that names a hidden fallback applies as if it named the first fallback that hides it. The report still names it as you wrote it, and a preferred term is never a concession.
+- **Where fallbacks only partly overlap, your order is trusted.** If one accepts Ohio or Utah, and the next accepts Utah or Guam, then Utah escapes a combination that names the second. That's so even if several earlier fallbacks between them accept all that the named one does.
+
 ## The library
 Copy playbook/ into a Stet project, and add `folder playbook restricted` to its package.stet. The library uses no files, clock or network. playbook/playbook.stet lists its types, which you can build yourself in place of reading JSON.
 
@@ -80,7 +86,8 @@ fn main() {
 ## How sure it is
 **Proved,** for every review that returns:
 - The highest rank that mentions a topic decides it, so an overridden term never satisfies the playbook. If that rank's documents disagree, the deal isn't signed, unless the topic is ignored.
-- The verdict is to sign exactly when the currencies match, every term is preferred or at a fallback whose protections are all in force, no forbidden combination is present, and every term in force has a rule or is ignored. A term counts as the best position that it reaches, so one that also meets an earlier fallback escapes a combination that names a later one.
+- The verdict is to sign exactly when the currencies match, every term is preferred or at a fallback whose protections are all in force, no forbidden combination is present, and every term in force has a rule or is ignored. A term counts as the best position that it reaches. It escapes a combination only if that's the preferred one, or is listed before the named fallback and before any that hides it.
+- If a cap's fallbacks each set only `at_least`, with no protections, then in any order and at any fees, a cap that's no better than the named one counts as that concession, unless it's preferred.
 - Limits allow a cap or a period exactly when it's within both of their ends, a choice when they list it, and a missing or struck term when they say `absent`.
 - Amounts, months of fees, percentages of fees, and the greater or lesser of any of them are valued and compared with no rounding. No figure passes for an unlimited cap.
 - A period that's allowed is within its limits whichever day the notice is given, and wherever up to `max_holidays` holidays fall in it. The calendar behind this proof is playbook/calendar.stet, which gives every day 24 hours, and ends a period at the time of day that it began. Periods on one scale, such as weeks and days, compare exactly. That periods on different scales aren't refused needlessly is only tested.
@@ -91,7 +98,8 @@ fn main() {
 **Checked on every call:** a complete counterproposal passes the same review, and a verdict to negotiate comes with one. If that failed, the library would panic and not return it. The search that finds the counterproposal isn't proved.
 
 **Only tested:**
-- That a counterproposal is found if there is one, that it's the nearest, and that a partial one mends all but the topics that it leaves open. Two slow models try the alternatives on 5,000 random playbooks. In 4,000 of those, the figures mix hours, days, business days and months, with up to 2 holidays, and caps mix amounts and shares of fees.
+- That a counterproposal is found if there is one, that it's the nearest, and that a partial one mends all but the topics that it leaves open. Two slow models try the alternatives on 4,900 random playbooks. In 3,900 of those, the figures mix hours, days, business days and months, with up to 2 holidays, and caps mix amounts and shares of fees.
+- That limits which cover others allow every term that the others do.
 - That 60 linked topics get their verdict promptly, even where rules conflict or protections pull both ways.
 - The reasons that come with a verdict: each term's standing and sources, the protections that it lacks, and which clashes and referrals are listed.
 - Reading and writing JSON, and which playbooks and deals are refused.

@@ -126,9 +126,10 @@ fn is_conceded(concession: Concession, playbook: Playbook, deal: Deal) -> Bool {
   claim result == not avoids(concession, playbook, deal)
 
   rule = playbook.rules[concession.topic]
-  match standing_of(concession.topic, rule, deal, basis_of(playbook, deal)) {
+  basis = basis_of(playbook, deal)
+  match standing_of(concession.topic, rule, deal, basis) {
     :preferred => false
-    :fallback(at) => at >= concession.at
+    :fallback(at) => at >= rule.conceded_from(concession.at, basis)
     :unprotected(_, _) | :outside => true
   }
 }

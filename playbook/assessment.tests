@@ -1,5 +1,6 @@
 import ./deals { Term }
-import ./samples { at_least_days, buyer, days, document, months_of_fees, ordered }
+import ./limits { Limits }
+import ./samples { at_least_days, at_least_fees, buyer, days, document, months_of_fees, ordered }
 
 fn assess_order(terms: [(Text, Term)]) -> Assessment {
   assess(Playbook.new(buyer()), ordered(terms))
@@ -51,6 +52,40 @@ test "a milder concession than the forbidden one doesn't clash" {
   draft.never_together[0]["cap"] = "lowest"
   deal = ordered([("cap", months_of_fees(12)), ("notice", days(30))])
   expect assess(Playbook.new(draft), deal).passes()
+}
+
+test "a combination applies from the first fallback that hides the named one" {
+  var draft = buyer()
+  draft.rules["cap"].fallbacks =
+    [18, 6, 9, 12].map(months => Fallback { name: "{months}", accepts: at_least_fees(u32(months)) })
+  draft.never_together[0]["cap"] = "12"
+
+  // 18 months is better than any of those, and 24 is preferred, though each fallback accepts it.
+  months: u32 = each(6, 9, 12, 17, 18, 24)
+  deal = ordered([("cap", months_of_fees(months)), ("notice", days(30))])
+  found = assess(Playbook.new(draft), deal)
+  expect found.passes() == (months >= 18)
+  if months < 18 {
+    expect found.standing("cap") == :fallback(1)
+    expect found.clashes
+      == [[Concession { topic: "cap", at: 3 }, Concession { topic: "notice", at: 0 }]]
+  }
+}
+
+test "the order is trusted where fallbacks only partly overlap" {
+  var draft = buyer()
+  draft.rules["law"] = Rule {
+    preferred: Limits { absent: true },
+    fallbacks: [
+      Fallback { name: "near", accepts: Limits { one_of: ["Ohio", "Utah"] } },
+      Fallback { name: "far", accepts: Limits { one_of: ["Utah", "Guam"] } },
+    ],
+  }
+
+  draft.never_together = [Map.of_pairs([("law", "far"), ("notice", "short")])]
+  law = each("Ohio", "Utah", "Guam")
+  deal = ordered([("law", :choice(law)), ("notice", days(30))])
+  expect assess(Playbook.new(draft), deal).passes() == (law != "Guam")
 }
 
 test "a disputed term is referred, and protects nothing" {

@@ -14,11 +14,10 @@ pub fn nearest_changes(playbook: Playbook, deal: Deal) -> List<Change>? {
   var demands = playbook.rules.map((topic, rule) => menus.ways(topic, rule, rule.fallbacks.size))
   for combination in playbook.never_together {
     // It's enough for one of the topics to do better than its concession.
-    demands.push(
-      combination.flat_map(
-        concession => menus.ways(concession.topic, playbook.rules[concession.topic], concession.at)
-      )
-    )
+    demands.push(combination.flat_map(concession => {
+      rule = playbook.rules[concession.topic]
+      menus.ways(concession.topic, rule, rule.conceded_from(concession.at, menus.basis))
+    }))
   }
 
   chosen = try search.cheapest(menus.by_topic.map((_, menu) => 1 + menu.offers.size), demands)

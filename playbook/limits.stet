@@ -4,6 +4,7 @@ import json { Json }
 import ./caps { Cap, Money }
 import ./deals { Effective }
 import ./periods { Period }
+import ./promises { limits_cover }
 
 // The facts that it takes to compare caps and periods.
 pub data Basis { annual_fees: Money, holidays: u8 }
@@ -83,4 +84,42 @@ fn PeriodRange.has(self, period: Period, holidays: u8) -> Bool {
   if @at_least is some(low) and not low.is_at_most(period, holidays) { return false }
   if @at_most is some(high) and not period.is_at_most(high, holidays) { return false }
   true
+}
+
+// Says whether these limits allow each kind of term that the others do, with no stricter ends.
+pub fn Limits.covers(self, other: Limits, basis: Basis) -> Bool {
+  claim result == limits_cover(self, other, basis)
+
+  if other.cap is some(inner) {
+    outer = @cap else return false
+    if not outer.covers(inner, basis.annual_fees) { return false }
+  }
+
+  if other.period is some(inner) {
+    outer = @period else return false
+    if not outer.covers(inner, basis.holidays) { return false }
+  }
+
+  choices = Set.of(@one_of)
+  other.one_of.all(choice => choices.has(choice)) and (@absent or not other.absent)
+}
+
+fn CapRange.covers(self, other: CapRange, annual_fees: Money) -> Bool {
+  if @at_least is some(low) {
+    inner = other.at_least else return false
+    if not low.is_at_most(inner, annual_fees) { return false }
+  }
+
+  high = @at_most else return true
+  other.at_most is some(inner) and inner.is_at_most(high, annual_fees)
+}
+
+fn PeriodRange.covers(self, other: PeriodRange, holidays: u8) -> Bool {
+  if @at_least is some(low) {
+    inner = other.at_least else return false
+    if not low.is_at_most(inner, holidays) { return false }
+  }
+
+  high = @at_most else return true
+  other.at_most is some(inner) and inner.is_at_most(high, holidays)
 }

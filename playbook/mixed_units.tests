@@ -7,7 +7,7 @@ import ./assessment { Referral, Standing }
 import ./caps { Cap }
 import ./deals { Change, Deal, Document, Effective, Kind, Term }
 import ./files { read_deal, write_deal }
-import ./limits { CapRange, Limits, PeriodRange }
+import ./limits { Basis, CapRange, Limits, PeriodRange }
 import ./measures { Measures, known_periods }
 import ./periods { Period }
 import ./positions { Combination, Draft, Fallback, Playbook, Rule }
@@ -85,6 +85,15 @@ fn Maker.limits(edit self, topic: Str) -> Limits {
   limits.absent = @one_in(8)
   if @one_in(8) { limits.one_of = ["mutual"] }
   limits
+}
+
+// These may allow a cap, a period or both.
+fn Maker.any_limits(edit self) -> Limits {
+  match @rng.below(3) {
+    0 => @limits("cap")
+    1 => @limits("notice")
+    else => Limits { ..@limits("cap"), period: @limits("notice").period }
+  }
 }
 
 fn Maker.draft(edit self, max_holidays: u8) -> Draft {
@@ -405,6 +414,25 @@ test "reviews agree with the model where units differ" {
   }
 
   expect Verdict.all.all(verdict => verdicts[verdict] >= 20)
+}
+
+test "limits cover others as the model says, and then allow every term that the others do" {
+  holidays = each(0..3)
+  measures = Measures.new(annual_fees, holidays)
+  basis = Basis { annual_fees, holidays: u8(holidays) }
+  var maker = Maker { rng: random.new(u64(holidays)), periods: each(short_periods, long_periods) }
+  terms = all_caps.map(cap => Term.cap(cap))
+    + known_periods().map(period => Term.period(period))
+    + [:struck, :choice("mutual")]
+  for _ in 0..2000 {
+    (wide, narrow) = (maker.any_limits(), maker.any_limits())
+    expect wide.covers(narrow, basis) == measures.covers(wide, narrow)
+    if not wide.covers(narrow, basis) { continue }
+
+    for term in terms {
+      expect measures.allows(wide, :stated(term)) or not measures.allows(narrow, :stated(term))
+    }
+  }
 }
 
 test "reviews agree with the model where fallbacks overlap" {

@@ -1,7 +1,8 @@
 // A client's playbook: its positions on each topic, and the concessions that it won't combine.
 
 import json { Json }
-import ./limits { Limits }
+import ./limits { Basis, Limits }
+import ./promises { counts_as, hides }
 
 // A concession, which holds only while each topic in `requires` has a term within those limits.
 pub data Fallback { name: Text, accepts: Limits, requires: Map<Text, Limits> = Map() }
@@ -30,6 +31,25 @@ pub Draft is Json
 
 // A fallback, by its topic and its place among that topic's fallbacks.
 pub data Concession { topic: Text, at: Size }
+
+// No term stands at a fallback that an earlier one hides, so a combination that names it applies
+// from the first that does. Returns that one's place, or `named` if there's none.
+pub fn Rule.conceded_from(self, named: Size, basis: Basis) -> Size {
+  require named < @fallbacks.size
+  claim result == counts_as(self, named, basis)
+
+  later = @fallbacks[named]
+  @fallbacks[..named].find_where(earlier => earlier.hides(later, basis)) else named
+}
+
+fn Fallback.hides(self, later: Fallback, basis: Basis) -> Bool {
+  claim result == hides(self, later, basis)
+
+  @accepts.covers(later.accepts, basis)
+    and @requires.all(
+      (topic, limits) => later.requires.get(topic) is some(other) and limits.covers(other, basis)
+    )
+}
 
 pub type Playbook {
   pub readonly currency: Text,

@@ -89,6 +89,7 @@ pub spec fn limits_cover(wide: Limits, narrow: Limits, basis: Basis) -> Bool {
 
 // The earlier fallback accepts all that the later one does, and requires no more.
 pub spec fn hides(earlier: Fallback, later: Fallback, basis: Basis) -> Bool {
+  opaque
   limits_cover(earlier.accepts, later.accepts, basis)
     and every protection, limits in earlier.requires {
       later.requires.get(protection) is some(other) and limits_cover(limits, other, basis)
