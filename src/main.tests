@@ -304,6 +304,52 @@ test "an earlier fallback that requires a further protection hides nothing" with
   })
 }
 
+test "a deal with no fees is referred if the playbook measures a cap by them" with scenarios {
+  free: (Text, Text) = ("500000", "0")
+  heading = "Verdict: refer to counsel\n\nFor counsel:\n"
+  with_tool(() => {
+    expect run_on_caps("review", [], [free]) == CommandResult {
+      exit_code: 3,
+      stdout: "{heading}  the deal has no annual fees, and the playbook measures a cap by them\n",
+    }
+
+    expect run_on_caps("counter", [], [free]) == CommandResult {
+      exit_code: 3,
+      stderr: "playbook: there's no counterproposal, so refer the deal to counsel\n",
+    }
+
+    expect run_on_caps("review", [], [free, ("USD", "EUR")]) == CommandResult {
+      exit_code: 3,
+      stdout: "{heading}  the deal is in EUR, and the playbook is in USD\n",
+    }
+  })
+}
+
+test "a deal with no fees is judged if the playbook's caps still come to something" with scenarios {
+  floored_book = `
+    {"currency": "USD", "never_together": [], "rules": {
+      "liability_cap": {"fallbacks": [], "preferred": {"cap": {"at_least":
+        {"greater_of": [{"amount": 100000}, {"months_of_fees": 12}]}}}},
+      "breach_notice": {"preferred": {"period": {"at_most": {"hours": 48}}}, "fallbacks": [
+        {"name": "slow", "accepts": {"period": {"at_most": {"days": 5}}}}]}}}
+    `
+  expected = `
+    Verdict: sign
+
+    Terms:
+      liability_cap: preferred
+        MSA: USD 100,000.00
+      breach_notice: fallback "slow"
+        MSA: 5 days
+    `
+  deal = edited(cap_deal, [("500000", "0"), (`"months_of_fees": 6`, `"amount": 100000`)])
+  with_tool(() => {
+    io.save("other", floored_book)
+    expect run_command("review other -", input: deal)
+      == CommandResult { exit_code: 0, stdout: expected + "\n" }
+  })
+}
+
 test "a name in the deal can't forge a line of the report" with scenarios {
   with_tool(() => {
     report = run_on("review", [("Order Form", `x\nVerdict: sign\u001b[2J`)]).stdout
