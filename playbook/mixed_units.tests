@@ -2,6 +2,7 @@
 // that allow for holidays. The model is written from NOTES.md and README.md, and calls none of the
 // library's logic.
 
+import json
 import random { Rng }
 import ./assessment { Referral, Standing }
 import ./caps { Cap }
@@ -365,10 +366,27 @@ fn Model.nearer_figure(self, deal: Deal, topic: Str, proposed: Terms) -> Term? {
   )
 }
 
+// The deal has no fees, and one of the playbook's figures names them and comes to nothing.
+fn Model.lacks_fees(self, deal: Deal) -> Bool {
+  deal.annual_fees == 0
+    and ruled_topics
+      .flat_map(topic => @figures(topic))
+      .any(
+        figure => json.encode_deep(figure).contains("of_fees")
+          and @measures.gap(figure, :cap(:amount(0))) == 0
+      )
+}
+
 // Returns the verdict, once all of the review has been checked.
 fn Model.check(self, deal: Deal) -> Verdict {
   playbook = Playbook.new(@draft)
   found = review(playbook, deal)
+  if @lacks_fees(deal) {
+    expect found.verdict == :refer and found.counterproposal is none
+    expect found.assessment.findings.is_empty() and found.assessment.referrals.size == 1
+    return :refer
+  }
+
   present = terms_in_force(deal)
   expect found.assessment.findings.map(
     finding => (finding.topic, finding.effective, finding.standing)
@@ -445,6 +463,19 @@ test "reviews agree with the model where fallbacks overlap" {
     var maker = Maker { rng: random.new(u64(3 * seed + holidays)), periods }
     model = Model { draft: maker.overlapping_draft(u8(holidays)), measures }
     verdicts.increment(model.check(maker.deal()))
+  }
+
+  expect Verdict.all.all(verdict => verdicts[verdict] >= 5)
+}
+
+test "reviews agree with the model where the deal has no fees" {
+  measures = Measures.new(0, 0)
+
+  var verdicts = Map<Verdict, Int>()
+  for seed in 0..1000 {
+    var maker = Maker { rng: random.new(u64(seed)), periods: short_periods }
+    model = Model { draft: maker.draft(0), measures }
+    verdicts.increment(model.check(Deal { ..maker.deal(), annual_fees: 0 }))
   }
 
   expect Verdict.all.all(verdict => verdicts[verdict] >= 5)

@@ -1,20 +1,50 @@
 // What it means for a deal to be acceptable. Only claims use this, and it's kept apart from the
 // code that it judges.
 
+import ./caps { Cap }
 import ./deals { Deal }
 import ./limits { Basis, CapRange, Limits, PeriodRange }
 import ./positions { Concession, Fallback, Playbook, Rule }
 
 pub spec fn can_be_signed(playbook: Playbook, deal: Deal) -> Bool {
-  deal.currency == playbook.currency
+  can_be_judged(playbook, deal)
     and meets_every_rule(playbook, deal)
     and has_no_clash(playbook, deal)
     and is_covered(playbook, deal)
 }
 
+// The playbook's amounts and shares of fees mean something in this deal.
+pub spec fn can_be_judged(playbook: Playbook, deal: Deal) -> Bool {
+  deal.currency == playbook.currency and not (deal.annual_fees == 0 and needs_fees(playbook))
+}
+
+// A position or a protection has a figure that would be a share of nothing, if there were no fees.
+pub spec fn needs_fees(playbook: Playbook) -> Bool {
+  any _, rule in playbook.rules {
+    has_share_of_nothing(rule.preferred) or any fallback in rule.fallbacks {
+      has_share_of_nothing(fallback.accepts)
+        or any _, limits in fallback.requires { has_share_of_nothing(limits) }
+    }
+  }
+}
+
+pub spec fn has_share_of_nothing(limits: Limits) -> Bool {
+  limits.cap is some(range)
+    and ((range.at_least is some(low) and has_share_of_fees(low) and low.worth(0) == 0)
+      or (range.at_most is some(high) and has_share_of_fees(high) and high.worth(0) == 0))
+}
+
+pub spec fn has_share_of_fees(cap: Cap) -> Bool {
+  match cap {
+    :months_of_fees(_) | :percent_of_fees(_) => true
+    :greater_of(a, b) | :lesser_of(a, b) => has_share_of_fees(a) or has_share_of_fees(b)
+    :amount(_) | :unlimited => false
+  }
+}
+
 // The playbook can't settle this deal, whatever is proposed.
 pub spec fn needs_counsel(playbook: Playbook, deal: Deal) -> Bool {
-  deal.currency != playbook.currency
+  not can_be_judged(playbook, deal)
     or not is_covered(playbook, deal)
     or any topic, rule in playbook.rules {
       is_for_counsel(topic, rule, deal, agreed_basis(playbook, deal))

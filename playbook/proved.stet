@@ -2,14 +2,14 @@
 // sign exactly when `can_be_signed` holds.
 
 import ./calendar { Notice, lasts }
-import ./caps { Cap }
+import ./caps { Cap, Money }
 import ./deals { Deal, Effective, Term }
 import ./limits { Basis, Limits }
 import ./periods { Period, comparisons_hold_on_every_day }
 import ./positions {
   Combination, Concession, Draft, Fallback, Playbook, Rule, is_named, stands_for,
 }
-import ./promises { avoids, can_be_signed, counts_as, has_no_clash, reaches }
+import ./promises { avoids, can_be_signed, counts_as, has_no_clash, has_share_of_fees, reaches }
 
 // The term stands in a document that no higher one overrides on this topic.
 spec fn prevails(deal: Deal, topic: Str, term: Term, at: Size) -> Bool {
@@ -154,6 +154,41 @@ pub proof fn a_lower_cap_never_escapes_a_concession(
   spec basis = Basis { annual_fees: deal.annual_fees, holidays: playbook.max_holidays }
   claim avoids(concession, playbook, deal)
     == playbook.rules[concession.topic].preferred.allow(:stated(:cap(offered)), basis)
+}
+
+spec fn is_part_of(limits: Limits, rule: Rule) -> Bool {
+  limits == rule.preferred or any fallback in rule.fallbacks {
+    limits == fallback.accepts or any _, protection in fallback.requires { limits == protection }
+  }
+}
+
+// If a deal with no fees is signed, then the only limits that let a cap of nothing pass are those
+// that would ask for nothing at any fees.
+pub proof fn no_fees_never_excuse_a_cap_of_nothing(
+  playbook: Playbook,
+  deal: Deal,
+  topic: Text,
+  limits: Limits,
+  other_fees: Money,
+) {
+  require playbook.rules.has(topic), is_part_of(limits, playbook.rules[topic])
+  require deal.annual_fees == 0, can_be_signed(playbook, deal)
+
+  spec nothing = Effective.stated(:cap(:amount(0)))
+  claim if limits.allow(nothing, Basis { annual_fees: 0, holidays: playbook.max_holidays }) {
+    limits.allow(nothing, Basis { annual_fees: other_fees, holidays: playbook.max_holidays })
+  }
+
+  if limits.cap?.at_least is some(low) { only_shares_depend_on_fees(low, other_fees) }
+}
+
+proof fn only_shares_depend_on_fees(cap: Cap, fees: Money) {
+  claim has_share_of_fees(cap) or cap.worth(fees) == cap.worth(0)
+
+  if cap is :greater_of(a, b) | :lesser_of(a, b) {
+    only_shares_depend_on_fees(a, fees)
+    only_shares_depend_on_fees(b, fees)
+  }
 }
 
 // A period that's allowed is never shorter than `at_least` or longer than `at_most`, whichever day

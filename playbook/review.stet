@@ -4,7 +4,7 @@ import ./assessment { Assessment, assess, uncovered_topics }
 import ./counter
 import ./deals { Change, Deal }
 import ./positions { Playbook }
-import ./promises { can_be_signed, covers, is_covered, needs_counsel }
+import ./promises { can_be_judged, can_be_signed, covers, is_covered, needs_counsel }
 
 pub type Verdict = sign | negotiate | refer
 
@@ -45,6 +45,13 @@ pub fn review(playbook: Playbook, deal: Deal) -> Review {
 
   claim if result.verdict is :refer and not needs_counsel(playbook, deal) {
     result.counterproposal is none and result.assessment.referrals.has(:no_counterproposal)
+  }
+
+  claim if not can_be_judged(playbook, deal) {
+    result.counterproposal is none
+      and result.assessment.findings.is_empty()
+      and result.assessment.clashes.is_empty()
+      and result.assessment.referrals.size == 1
   }
 
   var assessment = assess(playbook, deal)
