@@ -5,7 +5,6 @@
 - **What goes to counsel?** The spec doesn't say. Here it's whatever the playbook can't settle: documents of equal rank that disagree, a term that the playbook doesn't cover, a term beyond a red line, a deal in another currency, and a deal that no counterproposal mends.
 - **Does rule 7 cover a contradiction on an ignored topic?** As it's worded it would, but README.md says that ignored topics aren't judged. The program follows README.md, so two equal order forms that disagree only on an ignored topic, such as invoicing, are signed. If that should go to counsel, the program has to change.
 - **Does a last day run to its close?** Here a period ends at the time of day that it began, so 3 days, or 1 business day, passes "at most 72 hours". If a Friday morning's notice may be met on Monday evening, both should fail. Clock changes aren't allowed for either.
-- **Should a deal with no fees go to counsel?** With `annual_fees` of 0, a cap of 0.00 is "at least 24 months of fees", and is signed. That's exact, but a client may not mean it for a free pilot.
 - **Should the search ever give up?** It has no time limit, so a playbook with hundreds of densely linked topics may get no verdict (README.md, Speed). With a limit, such a deal would go to counsel, or get a counterproposal that may not be the nearest.
 - **Which days are business days?** A deal has no calendar, so they're Monday to Friday, with up to the playbook's `max_holidays` off. That defaults to 0, so a client with deadlines in business days should set it.
 
@@ -17,6 +16,7 @@
 5. A notice period passes only if it's good enough whichever day the notice is given.
 6. Any complete counterproposal passes the same review.
 7. I'm never told to sign a deal with a term that my playbook doesn't cover, or whose documents contradict each other.
+8. I'm never told to sign because my share of no fees came to nothing.
 
 ## Other rules
 - Going further than a concession counts as making it, so offering less never escapes a forbidden combination.

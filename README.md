@@ -53,6 +53,8 @@ Limits allow a term if any of their fields does: `"cap"` or `"period"` with `at_
 - A combination that names a hidden fallback applies as if it named the first fallback that hides it. The report still names it as you wrote it, and a preferred term is never a concession.
 - **Where fallbacks only partly overlap, your order is trusted.** If one accepts Ohio or Utah, and the next accepts Utah or Guam, then Utah escapes a combination that names the second. That's so even if several earlier fallbacks between them accept all that the named one does.
 
+**Deals with no fees.** A deal whose `annual_fees` are 0 goes to counsel, with nothing judged and no counterproposal, if any cap figure in a position or a protection has months or a percentage of fees in it and comes to 0.00. If the currency differs too, only that is reported. Other deals with no fees are judged as usual, such as one whose playbook asks for the greater of 100,000 and 12 months of fees.
+
 ## The library
 Copy playbook/ into a Stet project, and add `folder playbook restricted` to its package.stet. The library uses no files, clock or network. playbook/playbook.stet lists its types, which you can build yourself in place of reading JSON.
 
@@ -86,19 +88,20 @@ fn main() {
 ## How sure it is
 **Proved,** for every review that returns:
 - The highest rank that mentions a topic decides it, so an overridden term never satisfies the playbook. If that rank's documents disagree, the deal isn't signed, unless the topic is ignored.
-- The verdict is to sign exactly when the currencies match, every term is preferred or at a fallback whose protections are all in force, no forbidden combination is present, and every term in force has a rule or is ignored. A term counts as the best position that it reaches. It escapes a combination only if that's the preferred one, or is listed before the named fallback and before any that hides it.
+- The verdict is to sign exactly when the currencies match, the deal has fees or no cap figure needs them, every term is preferred or at a fallback whose protections are all in force, no forbidden combination is present, and every term in force has a rule or is ignored. A term counts as the best position that it reaches. It escapes a combination only if that's the preferred one, or is listed before the named fallback and before any that hides it.
 - If a cap's fallbacks each set only `at_least`, with no protections, then in any order and at any fees, a cap that's no better than the named one counts as that concession, unless it's preferred.
 - Limits allow a cap or a period exactly when it's within both of their ends, a choice when they list it, and a missing or struck term when they say `absent`.
 - Amounts, months of fees, percentages of fees, and the greater or lesser of any of them are valued and compared with no rounding. No figure passes for an unlimited cap.
 - A period that's allowed is within its limits whichever day the notice is given, and wherever up to `max_holidays` holidays fall in it. The calendar behind this proof is playbook/calendar.stet, which gives every day 24 hours, and ends a period at the time of day that it began. Periods on one scale, such as weeks and days, compare exactly. That periods on different scales aren't refused needlessly is only tested.
-- A deal is referred if it's in another currency, or has a dispute on a topic that isn't ignored, a term with no rule, or a term beyond a red line. Any other deal is referred only when no counterproposal was found. A counterproposal leaves open exactly the terms that have no rule and aren't ignored.
+- If a deal with no fees is signed, then any position or protection that allows a cap of 0.00 would allow it whatever the fees were.
+- A deal that's in another currency, or lacks the fees that a cap figure needs, is referred with nothing judged and no counterproposal. A deal is also referred if it has a dispute on a topic that isn't ignored, a term with no rule, or a term beyond a red line. Any other deal is referred only when no counterproposal was found. A counterproposal leaves open exactly the terms that have no rule and aren't ignored.
 - A playbook keeps the currency, rules, holidays and ignored topics that it was given, and each name in `never_together` stands for the fallback of that name.
 - Turning a deal file's fields into a deal, or a deal into those fields, keeps its currency, fees, documents and order of precedence, with equal documents still equal. These last two proofs stop short of the JSON text, and don't say which files are refused.
 
 **Checked on every call:** a complete counterproposal passes the same review, and a verdict to negotiate comes with one. If that failed, the library would panic and not return it. The search that finds the counterproposal isn't proved.
 
 **Only tested:**
-- That a counterproposal is found if there is one, that it's the nearest, and that a partial one mends all but the topics that it leaves open. Two slow models try the alternatives on 4,900 random playbooks. In 3,900 of those, the figures mix hours, days, business days and months, with up to 2 holidays, and caps mix amounts and shares of fees.
+- That a counterproposal is found if there is one, that it's the nearest, and that a partial one mends all but the topics that it leaves open. Two slow models try the alternatives on 5,900 random playbooks. In 4,900 of those, the figures mix hours, days, business days and months, with up to 2 holidays, and caps mix amounts and shares of fees.
 - That limits which cover others allow every term that the others do.
 - That 60 linked topics get their verdict promptly, even where rules conflict or protections pull both ways.
 - The reasons that come with a verdict: each term's standing and sources, the protections that it lacks, and which clashes and referrals are listed.

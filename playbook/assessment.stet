@@ -3,8 +3,8 @@
 import ./deals { Deal, Effective }
 import ./limits { Basis }
 import ./promises {
-  avoids, can_be_signed, covers, holds, is_covered, is_for_counsel, is_outside, needs_counsel,
-  reaches,
+  avoids, can_be_judged, can_be_signed, covers, holds, is_covered, is_for_counsel, is_outside,
+  needs_counsel, reaches,
 }
 import ./positions { Concession, Fallback, Playbook, Rule }
 
@@ -22,13 +22,14 @@ pub data Finding { topic: Text, effective: Effective, standing: Standing }
 // A reason for a lawyer to look at the deal.
 pub type Referral =
   | other_currency
+  | no_fees  // the playbook measures a cap by the annual fees, and they're 0
   | disputed(topic: Text)
   | red_line(topic: Text)
   | uncovered(topic: Text)
   | no_counterproposal
 
 pub data Assessment {
-  findings: List<Finding>,          // one for each rule, unless the currency is another
+  findings: List<Finding>,          // one for each rule, unless the deal can't be judged
   clashes: List<List<Concession>>,  // the playbook's forbidden combinations that the deal has
   referrals: List<Referral>,
 }
@@ -42,10 +43,12 @@ pub fn Assessment.passes(self) -> Bool {
 pub fn assess(playbook: Playbook, deal: Deal) -> Assessment {
   claim result.passes() == can_be_signed(playbook, deal)
   claim result.referrals.is_empty() == not needs_counsel(playbook, deal)
+  claim if not can_be_judged(playbook, deal) {
+    result.findings.is_empty() and result.clashes.is_empty() and result.referrals.size == 1
+  }
 
-  // There's no exchange rate to compare amounts by, so any finding about them would mislead.
-  if deal.currency != playbook.currency {
-    return Assessment { findings: [], clashes: [], referrals: [:other_currency] }
+  if reason_not_to_judge(playbook, deal) is some(reason) {
+    return Assessment { findings: [], clashes: [], referrals: [reason] }
   }
 
   basis = basis_of(playbook, deal)
@@ -77,6 +80,16 @@ pub fn assess(playbook: Playbook, deal: Deal) -> Assessment {
     combination => combination.all(concession => is_conceded(concession, playbook, deal))
   )
   Assessment { findings, clashes, referrals }
+}
+
+// There's no exchange rate to compare amounts by, and any cap is at least a share of no fees. So in
+// either case, a finding would mislead.
+pub fn reason_not_to_judge(playbook: Playbook, deal: Deal) -> Referral? {
+  claim (result is none) == can_be_judged(playbook, deal)
+
+  if deal.currency != playbook.currency { return :other_currency }
+  if deal.annual_fees == 0 and playbook.needs_fees() { return :no_fees }
+  none
 }
 
 pub fn basis_of(playbook: Playbook, deal: Deal) -> Basis {

@@ -1,6 +1,7 @@
 // Money caps, and how they compare.
 
 import json { Json }
+import ./promises { has_share_of_fees }
 
 pub type Amount = Decimal(2)
 pub type Money = Amount where it >= 0
@@ -63,6 +64,19 @@ pub fn Cap.worth(self, annual_fees: Money) -> Worth {
 
 pub fn Cap.is_at_most(self, other: Cap, annual_fees: Money) -> Bool {
   @worth(annual_fees) <= other.worth(annual_fees)
+}
+
+// Says whether the cap is measured by fees, and comes to nothing without them.
+pub fn Cap.needs_fees(self) -> Bool { @mentions_fees() and @worth(0) == 0 }
+
+fn Cap.mentions_fees(self) -> Bool {
+  claim result == has_share_of_fees(self)
+
+  match self {
+    :months_of_fees(_) | :percent_of_fees(_) => true
+    :greater_of(a, b) | :lesser_of(a, b) => a.mentions_fees() or b.mentions_fees()
+    :amount(_) | :unlimited => false
+  }
 }
 
 pub proof fn amounts_compare_to_the_cent(a: Money, b: Money, fees: Money) {

@@ -4,7 +4,7 @@ import json { Json }
 import ./caps { Cap, Money }
 import ./deals { Effective }
 import ./periods { Period }
-import ./promises { limits_cover }
+import ./promises { has_share_of_nothing, limits_cover }
 
 // The facts that it takes to compare caps and periods.
 pub data Basis { annual_fees: Money, holidays: u8 }
@@ -122,4 +122,12 @@ fn PeriodRange.covers(self, other: PeriodRange, holidays: u8) -> Bool {
 
   high = @at_most else return true
   other.at_most is some(inner) and inner.is_at_most(high, holidays)
+}
+
+pub fn Limits.need_fees(self) -> Bool {
+  claim result == has_share_of_nothing(self)
+
+  range = @cap else return false
+  (range.at_least is some(low) and low.needs_fees())
+    or (range.at_most is some(high) and high.needs_fees())
 }

@@ -383,7 +383,7 @@ fn Model.check(self, deal: Deal) -> Verdict {
   found = review(playbook, deal)
   if @lacks_fees(deal) {
     expect found.verdict == :refer and found.counterproposal is none
-    expect found.assessment.findings.is_empty() and found.assessment.referrals.size == 1
+    expect found.assessment.findings.is_empty() and found.assessment.referrals == [:no_fees]
     return :refer
   }
 

@@ -2,7 +2,7 @@
 
 import json { Json }
 import ./limits { Basis, Limits }
-import ./promises { counts_as, hides }
+import ./promises { counts_as, hides, needs_fees }
 
 // A concession, which holds only while each topic in `requires` has a term within those limits.
 pub data Fallback { name: Text, accepts: Limits, requires: Map<Text, Limits> = Map() }
@@ -149,6 +149,19 @@ pub fn Playbook.new(draft: Draft) -> Playbook fails PlaybookError {
     ignored_topics: Set.of(draft.ignored_topics),
     max_holidays: draft.max_holidays,
   }
+}
+
+// Says whether any position or protection has a cap figure that comes to nothing without fees.
+pub fn Playbook.needs_fees(self) -> Bool {
+  claim result == needs_fees(self)
+
+  @rules.any(
+    (_, rule) => rule.preferred.need_fees()
+      or rule.fallbacks.any(
+        fallback => fallback.accepts.need_fees()
+          or fallback.requires.any((_, limits) => limits.need_fees())
+      )
+  )
 }
 
 fn check_fallbacks(topic: Str, rule: Rule, rules: Map<Text, Rule>) {

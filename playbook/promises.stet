@@ -20,6 +20,7 @@ pub spec fn can_be_judged(playbook: Playbook, deal: Deal) -> Bool {
 
 // A position or a protection has a figure that would be a share of nothing, if there were no fees.
 pub spec fn needs_fees(playbook: Playbook) -> Bool {
+  opaque
   any _, rule in playbook.rules {
     has_share_of_nothing(rule.preferred) or any fallback in rule.fallbacks {
       has_share_of_nothing(fallback.accepts)

@@ -1,6 +1,6 @@
 // The verdict on a deal, and the counterproposal that goes with it.
 
-import ./assessment { Assessment, assess, uncovered_topics }
+import ./assessment { Assessment, assess, reason_not_to_judge, uncovered_topics }
 import ./counter
 import ./deals { Change, Deal }
 import ./positions { Playbook }
@@ -59,7 +59,7 @@ pub fn review(playbook: Playbook, deal: Deal) -> Review {
     return Review { verdict: :sign, assessment, counterproposal: none }
   }
 
-  if deal.currency != playbook.currency {
+  if reason_not_to_judge(playbook, deal) is not none {
     return Review { verdict: :refer, assessment, counterproposal: none }
   }
 

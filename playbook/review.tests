@@ -1,3 +1,4 @@
+import ./caps { Cap, Money }
 import ./deals { Term }
 import ./limits { CapRange, Limits, PeriodRange }
 import ./periods { Period }
@@ -82,6 +83,47 @@ test "a deal that no change mends is referred" {
 test "a deal in another currency is referred with no counterproposal" {
   found = review(Playbook.new(buyer()), Deal { ..ordered([("notice", days(1))]), currency: "EUR" })
   expect found.verdict == :refer and found.counterproposal is none
+}
+
+// Reviews a deal with these fees, against a playbook with one cap figure, in each place in turn.
+fn review_with_figure(figure: Cap, annual_fees: Money) -> Review {
+  limits = Limits { cap: each(CapRange { at_least: figure }, CapRange { at_most: figure }) }
+  var draft = buyer()
+  draft.rules["cap"] = Rule { preferred: Limits { cap: CapRange { at_least: :amount(0) } } }
+  draft.never_together = []
+  match each("preferred", "fallback", "protection") {
+    "preferred" => draft.rules["deposit"] = Rule { preferred: Limits { ..limits, absent: true } }
+    "fallback" => draft.rules["cap"].fallbacks.push(Fallback { name: "other", accepts: limits })
+    else => draft.rules["notice"].fallbacks[0].requires["cap"] = limits
+  }
+
+  review(Playbook.new(draft), Deal { ..ordered([]), annual_fees })
+}
+
+test "a deal with no fees is referred for any figure that's a share of them and comes to 0" {
+  figure: Cap = each(
+    :months_of_fees(0),
+    :percent_of_fees(150),
+    :lesser_of(:amount(100_000), :months_of_fees(12)),
+    :lesser_of(:amount(0), :greater_of(:amount(1), :percent_of_fees(1))),
+  )
+  assessment = Assessment { findings: [], clashes: [], referrals: [:no_fees] }
+  expect review_with_figure(figure, 0)
+    == Review { verdict: :refer, assessment, counterproposal: none }
+  expect review_with_figure(figure, 0.01).verdict == :sign
+}
+
+test "a deal with no fees is judged against any other figure" {
+  figure: Cap = each(:amount(0), :unlimited, :greater_of(:amount(0.01), :months_of_fees(12)))
+  expect review_with_figure(figure, 0).verdict == :sign
+}
+
+test "a deal with no fees is judged if the playbook has no caps" {
+  rules = Map<Text, Rule>.of_pairs([("notice", Rule { preferred: at_least(:days(30)) })])
+  playbook = Playbook.new(Draft { currency: "USD", rules })
+  deal = Deal { ..deal_of([[document("NDA", [("notice", days(10))])]]), annual_fees: 0 }
+  found = review(playbook, deal)
+  expect found.verdict == :negotiate and found.asks() == [("notice", days(30))]
 }
 
 // Reviews a deal that has only a notice period, against a playbook that has only these limits.

@@ -39,6 +39,7 @@ fn section(title: Str, lines: [Text]) -> List<Text> {
 fn Report.referral(self, referral: Referral) -> Text {
   match referral {
     :other_currency => "the deal is in {@deal.currency}, and the playbook is in {@book.currency}"
+    :no_fees => "the deal has no annual fees, and the playbook measures a cap by them"
     :disputed(topic) => "{topic}: documents of equal rank disagree"
     :red_line(topic) => "{topic}: beyond a red line"
     :uncovered(topic) => "{topic}: the playbook has no rule for it ({@sources(topic).join("; ")})"
