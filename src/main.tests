@@ -376,6 +376,36 @@ test "bad input exits with 2, and gives no verdict" with scenarios {
   })
 }
 
+test "an error in a term names its topic, and its line if that isn't the first" with scenarios {
+  misspelled = edited(cap_deal, [("months_of_fees", "months_of_fes")])
+  place = "playbook: in the deal: \"documents[0].terms.liability_cap.cap.months_of_fes"
+  reason =
+    "its name must be amount, months_of_fees, percent_of_fees, greater_of, lesser_of or unlimited"
+  with_tool(() => {
+    expect run_command("review book -", input: misspelled.replace("\n", " "))
+      == CommandResult { exit_code: 2, stderr: "{place}\": {reason}\n" }
+    expect run_command("review book -", input: misspelled)
+      == CommandResult { exit_code: 2, stderr: "{place}, line 3\": {reason}\n" }
+  })
+}
+
+test "an error in a rule names its topic" with scenarios {
+  with_tool(() => {
+    expect run_on_caps("review", [(`"hours": 48`, `"hours": -1`)], []) == CommandResult {
+      exit_code: 2,
+      stderr: `playbook: in the playbook: "rules.breach_notice.preferred.period.at_most.hours, `
+        + "line 5\": must be 0 to 4294967295\n",
+    }
+
+    misspelled = `"name": "slow", "requires": {"liabilty_cap": {"absent": true}}`
+    expect run_on_caps("review", [(`"name": "slow"`, misspelled)], []) == CommandResult {
+      exit_code: 2,
+      stderr: `playbook: in the playbook: there's no rule for "liabilty_cap", which the fallback `
+        + "\"slow\" of \"breach_notice\" requires\n",
+    }
+  })
+}
+
 test "a damaged deal is reviewed or refused" (position: u16, new_byte: u8?) {
   var damaged = copy example_deal
   at = Int(position) % damaged.size
