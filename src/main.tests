@@ -1,5 +1,6 @@
 // These tests run the real main on a simulated machine.
 import io
+import json
 import server/scenarios { CommandResult, run_command }
 
 const book: [u8] = embed "../examples/playbook.json"
@@ -402,6 +403,53 @@ test "an error in a rule names its topic" with scenarios {
       exit_code: 2,
       stderr: `playbook: in the playbook: there's no rule for "liabilty_cap", which the fallback `
         + "\"slow\" of \"breach_notice\" requires\n",
+    }
+  })
+}
+
+// These have a space between any two tokens, so that each token can be replaced.
+const spaced_term = `{ "cap" : { "greater_of" : [ { "amount" : 5 } , "unlimited" ] } }`
+
+const spaced_rule = `
+  { "preferred" : { "period" : { "at_least" : { "days" : 5 } } } , "red_line" : true ,
+    "fallbacks" : [ { "name" : "first" , "accepts" : { "absent" : true } } ,
+      { "name" : "second" , "accepts" : { "one_of" : [ "any" ] } ,
+        "requires" : { "breach_notice" : { "cap" : { "at_most" : "unlimited" } } } } ] }
+  `
+
+// Lists the ways to replace one token with a likely mistake, and still have JSON.
+fn mistakes_in(spaced: Str) -> List<Text> {
+  tokens = spaced.words().map(word => "{word}")
+  var texts = List<Text>()
+  for at in 0..tokens.size {
+    for mistake in [`"first"`, `"name"`, `"\ud800"`, "null", "false", "-1", "0.001", "[]"] {
+      var changed = copy tokens
+      changed[at] = mistake
+      text = changed.join(" ")
+      if json.find_error(text, false)?.cause != :not_json { texts.push(text) }
+    }
+  }
+
+  texts
+}
+
+test "any mistake in a term or a rule is one line that names its topic" with scenarios {
+  (written, topic) = each((`"audit"`, "audit"), (`"pr\u00e9avis de fin"`, "préavis de fin"))
+  with_tool(() => {
+    var results = List<CommandResult>()
+    for term in mistakes_in(spaced_term) {
+      results.push(run_on_caps("review", [], [(`"terms": {`, "\"terms\": \{{written}: {term},")]))
+    }
+
+    for rule in mistakes_in(spaced_rule) {
+      results.push(run_on_caps("review", [(`"rules": {`, "\"rules\": \{{written}: {rule},")], []))
+    }
+
+    errors = results.filter(result => result.stdout.is_empty())
+    expect errors.size >= 100
+    for error in errors {
+      expect error.exit_code == 2 and error.stderr.count("\n") == 1
+      expect error.stderr.contains(topic)
     }
   })
 }
