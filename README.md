@@ -23,7 +23,7 @@ In that deal, an order form overrides an unlimited data breach cap. The new cap 
 `review` exits with 0 to sign, 1 to negotiate and 3 to refer. `counter` exits with 0 if what it prints can be signed, and with 3 if the counterproposal is partial or there's none. Both exit with 2 for an error.
 
 ## The files
-Both are JSON, and examples/ has one of each. A misspelled field is an error.
+Both are JSON, and examples/ has one of each. A misspelled field is an error. An error inside a term or a rule names its topic. A file that isn't JSON at all has no topics, so a syntax error gives its position instead.
 
 **A deal** has a `currency`, its `annual_fees`, its `documents` and their `precedence`. That lists ranks of document names, highest first, and the documents in one rank are equal. A document has a `name`, a `kind` (`main_agreement`, `schedule`, `order_form` or `amendment`), and `terms` by topic:
 
@@ -56,7 +56,7 @@ Limits allow a term if any of their fields does: `"cap"` or `"period"` with `at_
 **Deals with no fees.** A deal whose `annual_fees` are 0 goes to counsel, with nothing judged and no counterproposal, if any cap figure in a position or a protection has months or a percentage of fees in it and comes to 0.00. If the currency differs too, only that is reported. Other deals with no fees are judged as usual, such as one whose playbook asks for the greater of 100,000 and 12 months of fees.
 
 ## The library
-Copy playbook/ into a Stet project, and add `folder playbook restricted` to its package.stet. The library uses no files, clock or network. playbook/playbook.stet lists its types, which you can build yourself in place of reading JSON.
+Copy playbook/ into a Stet project, and add `folder playbook restricted` to its package.stet. The library uses no files, clock or network. playbook/playbook.stet lists its types, which you can build yourself in place of reading JSON. If reading fails with a `json.Error`, show its `public_message()`, since its plain text has a `*` for each topic.
 
 To try it, make a project with `stet new DIR tool empty`, and copy playbook/ and examples/ into it. The program below reads two files, which package.stet has to allow, so replace that file's `limits` block with:
 
@@ -105,7 +105,7 @@ fn main() {
 - That limits which cover others allow every term that the others do.
 - That 60 linked topics get their verdict promptly, even where rules conflict or protections pull both ways.
 - The reasons that come with a verdict: each term's standing and sources, the protections that it lacks, and which clashes and referrals are listed.
-- Reading and writing JSON, and which playbooks and deals are refused.
+- Reading and writing JSON, which playbooks and deals are refused, and that an error names its topic.
 - The command, with its report and exit codes, and the steps above for using the library.
 
 **Speed.** 5,000 topics in 20 documents take about half a second. Finding the nearest counterproposal is NP-hard, though, and has no time limit, and the verdict waits for it. If no term is a preferred one, 60 topics that are tied together by 120 protections and 30 combinations take under half a second, whether or not some rules conflict. 100 such topics take up to 10 s, 150 take up to a minute, and 300 can take far longer.

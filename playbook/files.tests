@@ -94,7 +94,7 @@ test "a playbook is read, and its names are checked" {
   expect rules["law"].red_line and rules["cap"].fallbacks[0].requires.has("law")
   expect read_playbook(
     playbook_json.replace(`{"law": {"one`, `{"lw": {"one`)
-  ) fails PlaybookError.no_rule("lw")
+  ) fails PlaybookError.unknown_protection("cap", "low", "lw")
 }
 
 test "a playbook's optional fields are read, and have defaults" {

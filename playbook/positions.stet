@@ -73,6 +73,7 @@ pub type PlaybookError =
   | no_rule(topic: Text)
   | no_fallback(topic: Text, name: Text)
   | repeated_fallback(topic: Text, name: Text)
+  | unknown_protection(topic: Text, name: Text, protection: Text)
   | protects_itself(topic: Text, name: Text)
   | ignores_rule(topic: Text)
   | short_combination
@@ -83,6 +84,7 @@ PlaybookError is Shown {
       :no_rule(topic) => "there's no rule for \"{topic}\""
       :no_fallback(topic, name) => "\"{topic}\" has no fallback named \"{name}\""
       :repeated_fallback(topic, name) => "\"{topic}\" has two fallbacks named \"{name}\""
+      :unknown_protection(topic, name, protection) => "there's no rule for \"{protection}\", which the fallback \"{name}\" of \"{topic}\" requires"
       :protects_itself(topic, name) => "the fallback \"{name}\" requires its own topic, \"{topic}\""
       :ignores_rule(topic) => "\"{topic}\" has a rule, so it can't be ignored"
       :short_combination => "each entry in never_together needs at least two topics"
@@ -178,7 +180,9 @@ fn check_fallbacks(topic: Str, rule: Rule, rules: Map<Text, Rule>) {
 
     for protection, _ in fallback.requires {
       if protection == topic { fail PlaybookError.protects_itself(topic, fallback.name) }
-      if not rules.has(protection) { fail PlaybookError.no_rule(protection) }
+      if not rules.has(protection) {
+        fail PlaybookError.unknown_protection(topic, fallback.name, protection)
+      }
     }
   }
 }

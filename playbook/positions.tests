@@ -24,7 +24,11 @@ fn buyer_requiring(protection: Str) -> Draft {
 }
 
 test "a protection has to be another topic with a rule" {
-  expect Playbook.new(buyer_requiring("address")) fails PlaybookError.no_rule("address")
+  expect Playbook.new(buyer_requiring("address")) fails PlaybookError.unknown_protection(
+    "notice",
+    "short",
+    "address",
+  )
   expect Playbook.new(buyer_requiring("notice")) fails PlaybookError.protects_itself(
     "notice",
     "short",

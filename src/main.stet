@@ -2,6 +2,7 @@
 
 import cli
 import io
+import json
 import playbook { Deal, Playbook, Verdict }
 import system
 import ./report
@@ -28,17 +29,30 @@ table exit_code(verdict: Verdict) -> u8 {
   :refer     => 3
 }
 
+// A json.Error's own text is meant for a log, so it has a * in place of each topic. This gives the
+// whole path, with its escapes decoded, and keeps the line that may follow the logged one.
+fn explain(error: json.Error) -> Text {
+  var path = json.unquote("\"{error.path}\"") else error.path
+  if error.logged_path().cut(',') is (_, some(line)) { path += ",{line}" }
+  json.Error { ..error, path }.public_message()
+}
+
 fn load(files: Files) -> (Playbook, Deal) {
   book_json = io.read(files.playbook.path()) catch e { fail Failure { message: "{e}" } }
   book = playbook.read_playbook(book_json) catch e {
-    fail Failure { message: "in the playbook: {e}" }
+    reason = if e is json.Error(error) { explain(error) } else { "{e}" }
+    fail Failure { message: "in the playbook: {reason}" }
   }
 
   deal_json = io.reader_or_stdin(files.deal.path()).read_all() catch e {
     fail Failure { message: "{e}" }
   }
 
-  deal = playbook.read_deal(deal_json) catch e { fail Failure { message: "in the deal: {e}" } }
+  deal = playbook.read_deal(deal_json) catch e {
+    reason = if e is json.Error(error) { explain(error) } else { "{e}" }
+    fail Failure { message: "in the deal: {reason}" }
+  }
+
   (book, deal)
 }
 
