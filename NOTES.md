@@ -1,12 +1,7 @@
 # Notes
 
 ## Open questions about the spec
-- **What makes a counterproposal the nearest?** The spec doesn't say. Here it's the one that changes the fewest terms, and among those, the one that asks the other side for the least. Money and time aren't weighed against each other, so asking for an unlimited cap can tie with asking for one more day's notice, and then the playbook's order decides.
-- **What goes to counsel?** The spec doesn't say. Here it's whatever the playbook can't settle: documents of equal rank that disagree, a term that the playbook doesn't cover, a term beyond a red line, a deal in another currency, and a deal that no counterproposal mends.
-- **Does rule 7 cover a contradiction on an ignored topic?** As it's worded it would, but README.md says that ignored topics aren't judged. The program follows README.md, so two equal order forms that disagree only on an ignored topic, such as invoicing, are signed. If that should go to counsel, the program has to change.
-- **Does a last day run to its close?** Here a period ends at the time of day that it began, so 3 days, or 1 business day, passes "at most 72 hours". If a Friday morning's notice may be met on Monday evening, both should fail. Clock changes aren't allowed for either.
-- **Should the search ever give up?** It has no time limit, so a playbook with hundreds of densely linked topics may get no verdict (README.md, Speed). With a limit, such a deal would go to counsel, or get a counterproposal that may not be the nearest.
-- **Which days are business days?** A deal has no calendar, so they're Monday to Friday, with up to the playbook's `max_holidays` off. That defaults to 0, so a client with deadlines in business days should set it.
+- **Should an end that rules nothing out count as set?** A fallback of "at least 0.00" accepts every cap, but doesn't hide a later one of "at most 100,000", which sets no lower end. The same goes for "at most unlimited". So a combination that names the later one doesn't apply to a cap that stands at the earlier. That follows the definition of *covers* in README.md.
 
 ## Rules that must always hold
 1. A term that has been overridden never satisfies the playbook.
@@ -15,10 +10,15 @@
 4. Money caps are compared exactly in cents. Nothing is rounded in anyone's favor.
 5. A notice period passes only if it's good enough whichever day the notice is given.
 6. Any complete counterproposal passes the same review.
-7. I'm never told to sign a deal with a term that my playbook doesn't cover, or whose documents contradict each other.
+7. I'm never told to sign a deal with a term that my playbook doesn't cover, or whose documents contradict each other on a topic that I don't ignore. A contradiction on an ignored topic is still signed.
 8. I'm never told to sign because my share of no fees came to nothing.
 
 ## Other rules
+- What goes to counsel is whatever the playbook can't settle: documents of equal rank that disagree, a term that the playbook doesn't cover, a term beyond a red line, a deal in another currency, a deal without the fees that a cap figure needs, and a deal that no counterproposal mends.
+- The nearest counterproposal changes the fewest terms, and among those, asks the other side for the least. Money and time aren't weighed against each other, so asking for an unlimited cap can tie with asking for one more day's notice, and then the playbook's order decides.
+- The search for a counterproposal has no time limit, and never gives up or settles for one that isn't the nearest.
+- A period ends at the time of day that it began, and not at the close of its last day, so 3 days passes "at most 72 hours", and so does 1 business day with no holidays. Clock changes aren't allowed for.
+- Business days are Monday to Friday, with up to the playbook's `max_holidays` off.
 - Going further than a concession counts as making it, so offering less never escapes a forbidden combination.
 - A term stands at the best position whose limits it meets and whose protections are in force. If it lacks only a protection, it hasn't crossed a red line.
 - A missing cap isn't read as an unlimited one. A missing or struck term meets only limits that say `absent`.
@@ -32,3 +32,4 @@
 - A counterproposal offers only the playbook's own figures, a period's equivalent in days, or a disputing document's term. On a topic whose limits use business days at both ends, it may also offer a period's equivalent in business days. On each topic, those that gain something are ranked by nearness, and "asks for the least" means the lowest total of those ranks. A period's nearness goes by the midpoint of its shortest and longest lengths. Moving a cap or a period is nearer than striking it.
 - A referral for a red line or a dispute still comes with a complete counterproposal. One for a topic with no rule comes with a partial one, if other terms need changing, and never strikes that topic.
 - Nothing is judged in a deal whose currency isn't the playbook's.
+- A JSON error shows only the first 100 bytes of a longer topic.

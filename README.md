@@ -43,7 +43,7 @@ Both are JSON, and examples/ has one of each. A misspelled field is an error. An
 | a rule's `red_line` | if true, a term outside all of the rule's positions goes to counsel |
 | `never_together` | combinations of concessions, each as `{topic: fallback name, …}` |
 | `ignored_topics` | topics that aren't judged. Any other topic with no rule goes to counsel |
-| `max_holidays` | how many public holidays to allow for in a period of business days. The default is 0 |
+| `max_holidays` | how many public holidays to allow for in a period of business days. The default is 0, so set it if you have deadlines in business days |
 
 Limits allow a term if any of their fields does: `"cap"` or `"period"` with `at_least`, `at_most` or both, `"one_of": [choices]`, and `"absent": true`.
 
