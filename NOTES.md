@@ -1,7 +1,7 @@
 # Notes
 
 ## Open questions about the spec
-- **Should an end that rules nothing out count as set?** A fallback of "at least 0.00" accepts every cap, but doesn't hide a later one of "at most 100,000", which sets no lower end. The same goes for "at most unlimited". So a combination that names the later one doesn't apply to a cap that stands at the earlier. That follows the definition of *covers* in README.md.
+- **Should a figure that the stance rules out still count in the ranks?** It does. If my 30 days are ruled out and their 45 would do, then 45 days is the second step on that topic, and a first step on another topic is nearer. Ranking only what fits would make those two tie.
 
 ## Rules that must always hold
 1. A term that has been overridden never satisfies the playbook.
@@ -12,15 +12,18 @@
 6. Any complete counterproposal passes the same review.
 7. I'm never told to sign a deal with a term that my playbook doesn't cover, or whose documents contradict each other on a topic that I don't ignore. A contradiction on an ignored topic is still signed.
 8. I'm never told to sign because my share of no fees came to nothing.
+9. A counterproposal never asks for anything that the other side's stance rules out.
+10. A deal is signed with a stance exactly when it's signed without one.
 
 ## Other rules
-- What goes to counsel is whatever the playbook can't settle: documents of equal rank that disagree, a term that the playbook doesn't cover, a term beyond a red line, a deal in another currency, a deal without the fees that a cap figure needs, and a deal that no counterproposal mends.
+- What goes to counsel is whatever the playbook can't settle: documents of equal rank that disagree, a term that the playbook doesn't cover, a term beyond a red line, a deal in another currency, a deal without the fees that a cap figure needs, a deal that no counterproposal mends, and a deal that none mends within the other side's stance.
 - The nearest counterproposal changes the fewest terms, and among those, asks the other side for the least. Money and time aren't weighed against each other, so asking for an unlimited cap can tie with asking for one more day's notice, and then the playbook's order decides.
 - The search for a counterproposal has no time limit, and never gives up or settles for one that isn't the nearest.
 - A period ends at the time of day that it began, and not at the close of its last day, so 3 days passes "at most 72 hours", and so does 1 business day with no holidays. Clock changes aren't allowed for.
 - Business days are Monday to Friday, with up to the playbook's `max_holidays` off.
 - Going further than a concession counts as making it, so offering less never escapes a forbidden combination.
 - A term stands at the best position whose limits it meets and whose protections are in force. If it lacks only a protection, it hasn't crossed a red line.
+- An end that rules nothing out still counts as set, so "at least 0.00" doesn't hide a later fallback of "at most 100,000".
 - A missing cap isn't read as an unlimited one. A missing or struck term meets only limits that say `absent`.
 - Documents of equal rank have to word a term the same way, so 2 weeks and 14 days are a dispute. A disputed term protects nothing.
 - Topics, choices, currencies and names are compared exactly, including their case.
@@ -29,7 +32,11 @@
 - A month of fees is a twelfth of the annual fees. Counts and percentages are whole numbers below 2^32, and money is from 0 to 2^63 - 1 cents.
 - A deal file needs exactly one main agreement, and each document needs exactly one place in the order of precedence.
 - A protection has to name another topic that has a rule.
-- A counterproposal offers only the playbook's own figures, a period's equivalent in days, or a disputing document's term. On a topic whose limits use business days at both ends, it may also offer a period's equivalent in business days. On each topic, those that gain something are ranked by nearness, and "asks for the least" means the lowest total of those ranks. A period's nearness goes by the midpoint of its shortest and longest lengths. Moving a cap or a period is nearer than striking it.
-- A referral for a red line or a dispute still comes with a complete counterproposal. One for a topic with no rule comes with a partial one, if other terms need changing, and never strikes that topic.
+- A counterproposal offers only the playbook's own figures, the stance's, a period's equivalent in days, or a disputing document's term. On a topic whose limits, mine and theirs together, use business days at both ends, it may also offer a period's equivalent in business days. On each topic, those that gain something are ranked by nearness, and "asks for the least" means the lowest total of those ranks. A period's nearness goes by the midpoint of its shortest and longest lengths. Moving a cap or a period is nearer than striking it.
+- With a stance, their figures are ranked along with mine, and fitting the stance counts as a gain. Of two sets of changes that are as near, the one with fewer of their figures wins.
+- In a deadlock, "If they moved" is the counterproposal that I'd get without a stance, unless other changes go against the stance on fewer topics. Like a partial counterproposal, it leaves a topic with no rule open.
+- A share of fees in a stance comes to 0.00 in a deal with no fees. That doesn't keep the deal from being judged.
+- A stance's topics are checked even if the deal isn't judged. A document names a topic even where its term is struck or overridden.
+- A referral for a red line or a dispute still comes with a complete counterproposal, unless there's a deadlock. One for a topic with no rule comes with a partial one, if other terms need changing, and never strikes that topic.
 - Nothing is judged in a deal whose currency isn't the playbook's.
 - A JSON error shows only the first 100 bytes of a longer topic.
