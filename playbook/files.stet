@@ -1,10 +1,12 @@
-// Playbooks and deals as JSON. Reading is strict, since a misspelled field that was skipped could
-// drop a protection or an override.
+// Playbooks, deals and stances as JSON. Reading is strict, since a misspelled field that was
+// skipped could drop a protection or an override.
 
 import json { Json }
 import ./caps { Money }
 import ./deals { Deal, Document }
+import ./limits { Limits }
 import ./positions { Draft, Playbook, PlaybookError }
+import ./stances { Leeway, Stance, StanceError }
 
 data DealFile {
   currency: Text,
@@ -149,4 +151,23 @@ fn file_of(deal: Deal) -> DealFile {
     precedence: deal.ranks.map(rank => rank.map(document => document.name)),
     documents: deal.ranks.flat_map(rank => rank),
   }
+}
+
+// A stance's entry is either the word "firm", or limits as a playbook writes them.
+type StanceEntry = word(StanceWord) | limits(Limits)
+type StanceWord = firm
+
+StanceEntry is Json { tag = :untagged }
+
+pub fn read_stance(source: [u8], playbook: Playbook, deal: Deal) -> Stance
+    fails json.Error | StanceError {
+  var by_topic = Map<Text, Leeway>()
+  for topic, entry in json.decode_strict<Map<Text, StanceEntry>>(source) {
+    by_topic[topic] = match entry {
+      :word(:firm) => :firm
+      :limits(limits) => :within(limits)
+    }
+  }
+
+  Stance.new(by_topic, playbook, deal)
 }

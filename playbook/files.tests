@@ -126,3 +126,40 @@ test "a misspelled field, or limits that say nothing, are refused" {
   )
   expect read_playbook(playbook_json.replace(from, to)) fails json.Error { .. }
 }
+
+fn stance_in(source: Str) -> Stance {
+  read_stance(source, read_playbook(playbook_json), read_deal(deal_json))
+}
+
+test "a stance has the word firm, or limits, for each topic" {
+  expect stance_in(`{"cap": "firm", "law": {"one_of": ["Utah"], "absent": true}}`).by_topic
+    == Map<Text, Leeway>.of_pairs([
+      ("cap", :firm),
+      ("law", :within(Limits { one_of: ["Utah"], absent: true })),
+    ])
+  expect stance_in(`{}`).by_topic.is_empty()
+  expect stance_in(`{"lw": "firm"}`) fails StanceError.unknown_topic("lw")
+}
+
+test "any other entry in a stance is refused, by its topic" {
+  entry = each(
+    `"Firm"`,
+    `null`,
+    `true`,
+    `["firm"]`,
+    `{}`,
+    `{"firm": true}`,
+    `{"absent": false}`,
+    `{"absent": true, "one_off": ["Utah"]}`,
+    `{"one_of": null, "absent": true}`,
+    `{"cap": {}}`,
+    `{"cap": {"at_most": {"amount": 0.001}}}`,
+    `"firm", "law": "firm"`,
+  )
+  _ = stance_in("\{\"cap\": \"firm\", \"law\": {entry}}") catch json.Error(error) {
+    expect error.public_message().contains("law")
+    return
+  }
+
+  panic("the entry was read")
+}
