@@ -15,32 +15,57 @@ pub data Need { topic: Size, options: List<Size> }
 pub type Way = List<Need>
 pub type Demand = List<Way>
 
+// A choice takes as few last resorts as it can, however many changes that needs. Of two choices
+// that are otherwise as cheap, it's the one with fewer options that lose ties.
+pub type Drawback = last_resort | loses_ties
+
+// These are by topic and option. Option 0 has none.
+pub type Drawbacks = Map<(Size, Size), Drawback>
+
 // Returns an option for each topic, or none if no choice meets every demand.
 pub fn cheapest(
   option_counts: [Size],
   demands: [Demand],
   cache_limit: Int = max_known_demands,
+  drawbacks: Drawbacks = Map(),
 ) -> List<Size>? {
   possible = demands.map(ways => ways.filter(way => way.all(need => not need.options.is_empty())))
   if possible.any(ways => ways.is_empty()) { return none }
 
   open = possible.filter(ways => not ways.any(way => way.is_empty()))
-  var search = Search { option_counts, change_cost: option_counts.sum(), cache_limit }
-  plan = try search.solve(open, Int.max_value())
+  step_cost = 1 + Cost(drawbacks.count((_, drawback) => drawback is :loses_ties))
+  change_cost = step_cost * option_counts.sum()
+  last_resort_cost = change_cost * (option_counts.size + 1)
+  var search = Search {
+    option_counts,
+    drawbacks,
+    step_cost,
+    change_cost,
+    last_resort_cost,
+    cache_limit,
+  }
+
+  plan = try search.solve(open, Cost.max_value())
 
   var chosen = List<Size>.filled(option_counts.size, 0)
   for (topic, option) in plan.choices { chosen[topic] = option }
   chosen
 }
 
-// A topic that a plan doesn't name keeps option 0.
-type Plan { cost: Int = 0, choices: List<(Size, Size)> = [] }
+type Cost = i128
 
-type Known = best(Plan) | at_least(Int)
+// A topic that a plan doesn't name keeps option 0.
+type Plan { cost: Cost = 0, choices: List<(Size, Size)> = [] }
+
+type Known = best(Plan) | at_least(Cost)
 
 type Search {
   option_counts: List<Size>,
-  change_cost: Int,  // more than all the steps that there are, so that changes count first
+  drawbacks: Drawbacks = Map(),
+  // Losing a tie costs 1. Each of these is more than a choice can have of all the costs before it.
+  step_cost: Cost = 1,
+  change_cost: Cost,
+  last_resort_cost: Cost = 0,
   cache_limit: Int,
   known: Map<List<Demand>, Known> = Map(),
   known_demands: Int = 0,
@@ -60,15 +85,22 @@ fn Search.remember(edit self, group: List<Demand>, take known: Known) {
   @known[group] = known
 }
 
-fn Search.price(self, option: Size) -> Int {
-  if option == 0 { 0 } else { @change_cost + option }
+fn Search.price(self, topic: Size, option: Size) -> Cost {
+  if option == 0 { return 0 }
+
+  price = @change_cost + option * @step_cost
+  match @drawbacks.get((topic, option)) {
+    some(:last_resort) => price + @last_resort_cost
+    some(:loses_ties) => price + 1
+    none => price
+  }
 }
 
 // Returns the cheapest plan, if it costs less than the budget.
-fn Search.solve(edit self, take demands: List<Demand>, budget: Int) -> Plan? {
+fn Search.solve(edit self, take demands: List<Demand>, budget: Cost) -> Plan? {
   // If a small group has no plan, the large ones needn't be solved at all.
   groups = independent_groups(demands).sorted_by(group => group.size)
-  var reserved = 0
+  var reserved: Cost = 0
   floors = groups.map(group => @floor(group))
   for floor in floors { reserved += floor.total }
   if reserved >= budget { return none }
@@ -84,7 +116,7 @@ fn Search.solve(edit self, take demands: List<Demand>, budget: Int) -> Plan? {
   plan
 }
 
-fn Search.solve_group(edit self, group: List<Demand>, floor: Floor, budget: Int) -> Plan? {
+fn Search.solve_group(edit self, group: List<Demand>, floor: Floor, budget: Cost) -> Plan? {
   match @known.get(group) {
     some(:best(plan)) => return if plan.cost < budget { plan } else { none }
     some(:at_least(cost)) if cost >= budget => return none
@@ -97,7 +129,7 @@ fn Search.solve_group(edit self, group: List<Demand>, floor: Floor, budget: Int)
   for option in List<Size>.filled_by(unpaid.size, at => at).sorted_by(at => unpaid[at]) {
     if floor.total + unpaid[option] >= limit { break }
 
-    price = @price(option)
+    price = @price(topic, option)
     affordable = floor.affordable(group, limit - floor.total - unpaid[option], topic)
     rest = after_choosing(affordable, topic, option) else continue
     var plan = @solve(rest, limit - price) else continue
@@ -113,7 +145,7 @@ fn Search.solve_group(edit self, group: List<Demand>, floor: Floor, budget: Int)
 }
 
 // No plan costs less than `total`, plus what's still `unpaid` of each option that it takes.
-type Floor { total: Int, unpaid: Map<Size, List<Int>> }
+type Floor { total: Cost, unpaid: Map<Size, List<Cost>> }
 
 fn Search.floor(self, demands: [Demand]) -> Floor {
   var floor = Floor { total: 0, unpaid: Map() }
@@ -122,7 +154,7 @@ fn Search.floor(self, demands: [Demand]) -> Floor {
       for need in way {
         _ = floor.unpaid.get_or_insert_by(
           need.topic,
-          () => List.filled_by(@option_counts[need.topic], option => @price(option)),
+          () => List.filled_by(@option_counts[need.topic], option => @price(need.topic, option)),
         )
       }
     }
@@ -149,7 +181,7 @@ fn Search.floor(self, demands: [Demand]) -> Floor {
 
 // Drops the options of other topics that would by themselves use up the slack above the floor, and
 // the ways that depend on them.
-fn Floor.affordable(self, demands: [Demand], slack: Int, topic: Size) -> List<Demand> {
+fn Floor.affordable(self, demands: [Demand], slack: Cost, topic: Size) -> List<Demand> {
   var left = copy demands
   for edit demand in left {
     for edit way in demand {
@@ -166,9 +198,9 @@ fn Floor.affordable(self, demands: [Demand], slack: Int, topic: Size) -> List<De
   left
 }
 
-fn Floor.owed(self, need: Need) -> Int {
+fn Floor.owed(self, need: Need) -> Cost {
   unpaid = @unpaid[need.topic]
-  var least = Int.max_value()
+  var least = Cost.max_value()
   for option in need.options { least = min(least, unpaid[option]) }
   least
 }

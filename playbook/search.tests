@@ -140,3 +140,57 @@ test "the cache starts again at its limit" {
   for topic in 0..100 { search.remember([[[need(topic, [1])]]], :at_least(1)) }
   expect 1 <= search.known.size <= 11
 }
+
+test "any number of changes beats a last resort, and a step beats any number of ties" {
+  short: Way = [need(0, [1])]
+  long: Way = [need(1, [2]), need(2, [2])]
+  last_resort = Drawbacks.of_pairs([((0, 1), :last_resort)])
+  expect cheapest([2, 3, 3], [[short, long]], drawbacks: last_resort) == [0, 2, 2]
+  expect cheapest([2, 3, 3], [[short]], drawbacks: last_resort) == [1, 0, 0]
+
+  near: Way = [need(0, [1]), need(1, [1])]
+  losing = Drawbacks.of_pairs([((0, 1), :loses_ties), ((1, 1), :loses_ties)])
+  expect cheapest([2, 2, 2, 3], [[near, [need(2, [1]), need(3, [2])]]], drawbacks: losing)
+    == [1, 1, 0, 0]
+  expect cheapest([2, 2, 2, 3], [[near, [need(2, [1]), need(3, [1])]]], drawbacks: losing)
+    == [0, 0, 1, 1]
+}
+
+fn cost_with(chosen: [Size], drawbacks: Drawbacks) -> (Int, (Int, Int), Int) {
+  var taken = List<Drawback>()
+  for topic, option in chosen {
+    if drawbacks.get((topic, option)) is some(drawback) { taken.push(drawback) }
+  }
+
+  (taken.count(one => one is :last_resort), cost_of(chosen), taken.count(one => one is :loses_ties))
+}
+
+test "with drawbacks, the answer is as cheap as the best of all choices" {
+  topic_count = 6
+  for seed in 0..600 {
+    var rng = random.new(u64(seed)), demands = List<Demand>(), drawbacks = Drawbacks()
+    for _ in 0..1 + rng.below(10) {
+      var ways = List<Way>()
+      for _ in 0..2 + rng.below(2) { ways.push(random_way(edit rng, topic_count)) }
+      demands.push(ways)
+    }
+
+    for topic in 0..topic_count {
+      for option in 1..3 {
+        if Drawback.all.get(rng.below(3)) is some(drawback) {
+          drawbacks[(topic, option)] = drawback
+        }
+      }
+    }
+
+    var costs = List<(Int, (Int, Int), Int)>()
+    for code in 0..3.pow(topic_count) {
+      chosen = List<Size>.filled_by(topic_count, topic => code / 3.pow(topic) % 3)
+      if meets(chosen, demands) { costs.push(cost_with(chosen, drawbacks)) }
+    }
+
+    found = cheapest(List<Size>.filled(topic_count, 3), demands, drawbacks: drawbacks)
+    expect found.map(chosen => cost_with(chosen, drawbacks)) == costs.min()
+    if found is some(chosen) { expect meets(chosen, demands) }
+  }
+}
