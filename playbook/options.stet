@@ -3,40 +3,63 @@
 import ./deals { Effective, Term }
 import ./limits { Basis, Limits }
 import ./periods { Period, business_days_at_least, business_days_at_most }
+import ./stances { Leeway }
 
 // `written` has the terms of the documents that govern the topic, which are several if they
 // disagree. `tests` has every set of limits that the playbook applies to it. The result leaves out
-// a term if the present one, or a nearer one, passes all the tests that it does.
+// a term if the present one, or a nearer one, passes all the tests that it does, and fits the
+// other side's `leeway` as well as it does.
 pub fn nearest_first(
   present: Effective,
   written: [Term],
   tests: [Limits],
   basis: Basis,
+  leeway: Leeway? = none,
 ) -> List<Term> {
-  candidates = written
-    + tests.flat_map(limits => edges_of(limits, basis))
-    + edges_in_business_days(tests, basis.holidays)
+  var candidates = without_stance(written, tests, basis)
+  if leeway is some(:within(theirs)) {
+    figures = edges_of(theirs, basis) + edges_in_business_days(tests + [theirs], basis.holidays)
+    candidates += figures.filter(term => theirs.allow(:stated(term), basis))
+  }
+
   var offers = candidates.map(term => Offer {
     term,
     distance: written.map(from => distance(from, term, basis)).min() else unmeasured,
     passed: passed_by(:stated(term), tests, basis),
+    is_ruled_out: leeway is some(given) and not given.permits(term, basis),
   })
 
   // Where distance doesn't decide, the one that passes fewer tests asks for less. A tie after that
-  // keeps the playbook's order, which has the client's preferred term first.
-  offers.sort_by(offer => (offer.distance, offer.passed.size))
+  // goes to one that fits, and then keeps the playbook's order, which has the client's preferred
+  // term first. The other side's figures come last.
+  offers.sort_by(offer => (offer.distance, offer.passed.size, offer.is_ruled_out))
 
-  var terms = List<Term>(), covered: List<Set<Size>> = [passed_by(present, tests, basis)]
-  for offer in offers {
-    if covered.any(passed => passed.has_all(offer.passed)) { continue }
-    terms.push(offer.term)
-    covered.push(offer.passed)
+  // Leaving the term as it stands always fits.
+  passed_now = passed_by(present, tests, basis)
+  var kept = List<Offer>()
+  for offer in take offers {
+    if passed_now.has_all(offer.passed) or kept.any(nearer => nearer.is_as_good_as(offer)) {
+      continue
+    }
+
+    kept.push(offer)
   }
 
-  terms
+  kept.map(offer => offer.term)
 }
 
-type Offer { term: Term, distance: i128, passed: Set<Size> }
+// Lists the terms that could be offered if the other side had named no figures.
+pub fn without_stance(written: [Term], tests: [Limits], basis: Basis) -> List<Term> {
+  written
+    + tests.flat_map(limits => edges_of(limits, basis))
+    + edges_in_business_days(tests, basis.holidays)
+}
+
+type Offer { term: Term, distance: i128, passed: Set<Size>, is_ruled_out: Bool }
+
+fn Offer.is_as_good_as(self, other: Offer) -> Bool {
+  @passed.has_all(other.passed) and (other.is_ruled_out or not @is_ruled_out)
+}
 
 fn passed_by(effective: Effective, tests: [Limits], basis: Basis) -> Set<Size> {
   var passed = Set<Size>()

@@ -1,12 +1,12 @@
 import ./limits { CapRange, PeriodRange }
 import ./measures { Measures, known_periods }
-import ./samples { at_least, at_least_days, at_least_fees, days, months_of_fees }
+import ./samples { at_least, at_least_days, at_least_fees, at_most, days, months_of_fees }
 
 const basis = Basis { annual_fees: 120_000, holidays: 0 }
 
-fn offers(present: Effective, tests: [Limits]) -> List<Term> {
+fn offers(present: Effective, tests: [Limits], leeway: Leeway? = none) -> List<Term> {
   written: List<Term> = if present is :stated(term) { [term] } else { [] }
-  nearest_first(present, written, tests, basis)
+  nearest_first(present, written, tests, basis, leeway)
 }
 
 test "only the playbook's figures that gain something are offered, nearest first" {
@@ -90,4 +90,36 @@ test "an edge in business days allows for the worst month, and for holidays" {
   expect edges_in_business_days(tests, 1)
     == [:period(:business_days(23)), :period(:business_days(40))]
   expect edges_in_business_days([at_least(:business_days(1)), tests[1]], 1).is_empty()
+}
+
+test "their figure is offered where the playbook's nearer one is ruled out" {
+  tests = [at_least_days(90), at_least_days(30)]
+  expect offers(:stated(days(10)), tests, :within(between(:days(45), :days(60))))
+    == [days(30), days(45), days(90)]
+}
+
+test "a figure of theirs that gains nothing takes no rank" {
+  leeway: Leeway = each(:firm, :within(at_least_days(15)), :within(at_most(:days(60))))
+  expect offers(:stated(days(10)), [at_least_days(90), at_least_days(30)], leeway)
+    == [days(30), days(90)]
+}
+
+test "the playbook's figure wins a tie with theirs" {
+  present: Effective = each(:unstated, :stated(months_of_fees(1)))
+  theirs = Limits { cap: CapRange { at_least: :amount(120_000), at_most: :amount(500_000) } }
+  expect offers(present, [at_least_fees(12)], :within(theirs)) == [months_of_fees(12)]
+}
+
+test "of two choices that ask as much, the playbook's first that fits is offered" {
+  tests = [Limits { one_of: ["Ohio", "Iowa", "Utah"] }]
+  expect offers(:stated(:choice("Texas")), tests, :within(Limits { one_of: ["Utah", "Iowa"] }))
+    == [:choice("Iowa")]
+}
+
+test "business days are offered where only the two sides together have them at both ends" {
+  // With a holiday, 1 business day can last 4 days, and 3 business days can last just 3.
+  tests = [between(:business_days(1), :days(5))]
+  theirs = between(:days(2), :business_days(3))
+  expect nearest_first(:unstated, [], tests, Basis { ..basis, holidays: 1 }, :within(theirs))
+    == [:period(:business_days(2))]
 }
