@@ -27,6 +27,7 @@ pub type Referral =
   | red_line(topic: Text)
   | uncovered(topic: Text)
   | no_counterproposal
+  | would_have_to_move(topic: Text)  // no counterproposal fits the other side's stance
 
 pub data Assessment {
   findings: List<Finding>,          // one for each rule, unless the deal can't be judged

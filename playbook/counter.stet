@@ -5,11 +5,25 @@ import ./deals { Change, Deal, Effective, Term }
 import ./limits { Basis, Limits }
 import ./options
 import ./positions { Playbook, Rule }
-import ./search { Demand, Need, Way }
+import ./search { Demand, Drawbacks, Need, Way }
+import ./stances { Stance }
 
 // Returns the changes that leave every rule satisfied and no clash, or none if there are none.
-pub fn nearest_changes(playbook: Playbook, deal: Deal) -> List<Change>? {
-  menus = Menus.new(playbook, deal)
+// They're the nearest of those that go against the stance on the fewest topics.
+pub fn nearest_changes(playbook: Playbook, deal: Deal, stance: Stance) -> List<Change>? {
+  // A stance shifts the ranks, so the nearest changes without one are kept unless others fit
+  // better.
+  nearest = try cheapest_changes(playbook, deal, Stance.free())
+  basis = basis_of(playbook, deal)
+  against = stance.topics_against(nearest, basis).size
+  if against == 0 { return nearest }
+
+  others = cheapest_changes(playbook, deal, stance) else panic("a stance only makes changes dearer")
+  if stance.topics_against(others, basis).size < against { others } else { nearest }
+}
+
+fn cheapest_changes(playbook: Playbook, deal: Deal, stance: Stance) -> List<Change>? {
+  menus = Menus.new(playbook, deal, stance)
 
   var demands = playbook.rules.map((topic, rule) => menus.ways(topic, rule, rule.fallbacks.size))
   for combination in playbook.never_together {
@@ -20,7 +34,11 @@ pub fn nearest_changes(playbook: Playbook, deal: Deal) -> List<Change>? {
     }))
   }
 
-  chosen = try search.cheapest(menus.by_topic.map((_, menu) => 1 + menu.offers.size), demands)
+  chosen = try search.cheapest(
+    menus.by_topic.map((_, menu) => 1 + menu.offers.size),
+    demands,
+    drawbacks: menus.drawbacks,
+  )
 
   var changes = List<Change>()
   for topic, menu in menus.by_topic {
@@ -36,9 +54,9 @@ pub fn nearest_changes(playbook: Playbook, deal: Deal) -> List<Change>? {
 // For the search, option 0 is the present term, and the offers follow it.
 type Menu { number: Size, present: Effective, offers: List<Term> }
 
-type Menus { by_topic: Map<Text, Menu>, basis: Basis }
+type Menus { by_topic: Map<Text, Menu>, drawbacks: Drawbacks, basis: Basis }
 
-fn Menus.new(playbook: Playbook, deal: Deal) -> Menus {
+fn Menus.new(playbook: Playbook, deal: Deal, stance: Stance) -> Menus {
   var tests = Map<Text, List<Limits>>()
   for topic, rule in playbook.rules {
     tests[topic] = [rule.preferred] + rule.fallbacks.map(fallback => fallback.accepts)
@@ -51,16 +69,28 @@ fn Menus.new(playbook: Playbook, deal: Deal) -> Menus {
   }
 
   basis = basis_of(playbook, deal)
-  var by_topic = Map<Text, Menu>()
+  var by_topic = Map<Text, Menu>(), drawbacks = Drawbacks()
   for topic, limits in tests {
     present = deal.effective(topic)
     written =
       deal.sources(topic).filter(source => not source.is_overridden).map(source => source.term)
-    offers = options.nearest_first(present, written, limits, basis)
-    by_topic[topic] = Menu { number: by_topic.size, present, offers }
+    offers = options.nearest_first(present, written, limits, basis, stance.by_topic.get(topic))
+    number = by_topic.size
+    if stance.by_topic.get(topic) is some(leeway) {
+      own = options.without_stance(written, limits, basis)
+      for at, offer in offers {
+        if not leeway.permits(offer, basis) {
+          drawbacks[(number, at + 1)] = :last_resort
+        } else if not own.has(offer) {
+          drawbacks[(number, at + 1)] = :loses_ties
+        }
+      }
+    }
+
+    by_topic[topic] = Menu { number, present, offers }
   }
 
-  Menus { by_topic, basis }
+  Menus { by_topic, drawbacks, basis }
 }
 
 // Lists the ways to reach the preferred position, or one of the first `fallback_count` fallbacks.

@@ -14,7 +14,7 @@ pub fn nearest_first(
   written: [Term],
   tests: [Limits],
   basis: Basis,
-  leeway: Leeway? = none,
+  leeway: read Leeway? = none,
 ) -> List<Term> {
   var candidates = without_stance(written, tests, basis)
   if leeway is some(:within(theirs)) {

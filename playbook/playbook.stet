@@ -11,6 +11,7 @@ import ./limits
 import ./periods
 import ./positions
 import ./review as reviews
+import ./stances
 
 pub type Amount = caps.Amount
 pub type Money = caps.Money
@@ -43,6 +44,10 @@ pub type Concession = positions.Concession
 pub type Playbook = positions.Playbook
 pub type PlaybookError = positions.PlaybookError
 
+pub type Leeway = stances.Leeway
+pub type Stance = stances.Stance
+pub type StanceError = stances.StanceError
+
 pub type Standing = assessment.Standing
 pub type Finding = assessment.Finding
 pub type Referral = assessment.Referral
@@ -53,11 +58,12 @@ pub type Counterproposal = reviews.Counterproposal
 pub type Review = reviews.Review
 
 // Says whether to sign the deal, negotiate or refer it to counsel, and what to propose instead.
-pub fn review(playbook: Playbook, deal: Deal) -> Review {
+// What's proposed fits the other side's stance.
+pub fn review(playbook: Playbook, deal: Deal, stance: Stance = Stance.free()) -> Review {
   // So all that's proved of a review holds for the library's users.
-  claim identical(result, reviews.review(playbook, deal))
+  claim identical(result, reviews.review(playbook, deal, stance))
 
-  reviews.review(playbook, deal)
+  reviews.review(playbook, deal, stance)
 }
 
 // These read and write the JSON that README.md describes.
@@ -66,5 +72,10 @@ pub fn read_playbook(source: [u8]) -> Playbook fails json.Error | PlaybookError 
 }
 
 pub fn read_deal(source: [u8]) -> Deal fails json.Error | DealError { files.read_deal(source) }
+
+pub fn read_stance(source: [u8], playbook: Playbook, deal: Deal) -> Stance
+    fails json.Error | StanceError {
+  files.read_stance(source, playbook, deal)
+}
 
 pub fn write_deal(deal: Deal) -> Text fails TooDeep { files.write_deal(deal) }

@@ -1,10 +1,11 @@
 // The verdict on a deal, and the counterproposal that goes with it.
 
-import ./assessment { Assessment, assess, reason_not_to_judge, uncovered_topics }
+import ./assessment { Assessment, assess, basis_of, reason_not_to_judge, uncovered_topics }
 import ./counter
 import ./deals { Change, Deal }
 import ./positions { Playbook }
 import ./promises { can_be_judged, can_be_signed, covers, is_covered, needs_counsel }
+import ./stances { Stance }
 
 pub type Verdict = sign | negotiate | refer
 
@@ -19,9 +20,10 @@ pub data Review {
   verdict: Verdict,
   assessment: Assessment,
   counterproposal: Counterproposal?,  // none if no change is needed, or none would do
+  if_they_moved: List<Change> = [],   // in a deadlock, the changes that would satisfy the playbook
 }
 
-pub fn review(playbook: Playbook, deal: Deal) -> Review {
+pub fn review(playbook: Playbook, deal: Deal, stance: Stance = Stance.free()) -> Review {
   claim (result.verdict is :sign) == can_be_signed(playbook, deal)
   claim if result.counterproposal is some(offered) and offered.is_complete() {
     can_be_signed(playbook, deal.amended(offered.changes))
@@ -63,7 +65,7 @@ pub fn review(playbook: Playbook, deal: Deal) -> Review {
     return Review { verdict: :refer, assessment, counterproposal: none }
   }
 
-  changes = counter.nearest_changes(playbook, deal) else {
+  changes = counter.nearest_changes(playbook, deal, stance) else {
     assessment.referrals.push(:no_counterproposal)
     return Review { verdict: :refer, assessment, counterproposal: none }
   }
@@ -73,6 +75,12 @@ pub fn review(playbook: Playbook, deal: Deal) -> Review {
   // The search has its own picture of the playbook, so its answer is never taken on trust.
   if proposal.is_complete() and not assess(playbook, deal.amended(changes)).passes() {
     panic("a complete counterproposal failed its own review")
+  }
+
+  stuck = stance.topics_against(changes, basis_of(playbook, deal))
+  if not stuck.is_empty() {
+    for topic in stuck { assessment.referrals.push(:would_have_to_move(topic)) }
+    return Review { verdict: :refer, assessment, counterproposal: none, if_they_moved: changes }
   }
 
   Review {

@@ -1,11 +1,14 @@
+import ./assessment { Referral }
 import ./caps { Cap, Money }
 import ./deals { Term }
 import ./limits { CapRange, Limits, PeriodRange }
 import ./periods { Period }
 import ./positions { Draft, Fallback, Rule }
 import ./samples {
-  at_least, at_least_fees, at_most, buyer, days, deal_of, document, months_of_fees, ordered,
+  at_least, at_least_days, at_least_fees, at_most, buyer, days, deal_of, document, months_of_fees,
+  ordered,
 }
+import ./stances { Leeway }
 
 fn review_order(terms: [(Text, Term)]) -> Review { review(Playbook.new(buyer()), ordered(terms)) }
 
@@ -179,4 +182,96 @@ test "business days are offered where no number of days fits" {
   protecting = Limits { period: PeriodRange { at_least: :days(2), at_most: :days(5) } }
   expect asks_for_notice(each(:hours(1), :days(30)), own, protecting, 1)
     == [("notice", :period(:business_days(2)))]
+}
+
+fn review_with(draft: Draft, deal: Deal, entries: [(Text, Leeway)]) -> Review {
+  playbook = Playbook.new(draft)
+  review(playbook, deal, Stance.new(Map.of(entries, entry => entry), playbook, deal))
+}
+
+fn Review.would_ask(self) -> List<(Text, Term)> {
+  @if_they_moved.map(change => (change.topic, change.term))
+}
+
+test "a stance that the counterproposal fits changes nothing, even if a term is outside it" {
+  deal = ordered([("notice", days(10))])
+  expect review_with(buyer(), deal, [
+    ("notice", :within(at_least_days(20))),
+    ("cap", each(:firm, :within(Limits { absent: true }))),
+    ("address", :firm),
+  ]) == review(Playbook.new(buyer()), deal)
+}
+
+test "a firm term is mended through other topics, though that takes more changes" {
+  deal = ordered([("cap", months_of_fees(6)), ("indemnity", :struck), ("notice", days(30))])
+  found = review_with(buyer(), deal, [("cap", :firm)])
+  expect found.verdict == :negotiate and found.if_they_moved.is_empty()
+  expect found.asks() == [("notice", days(90)), ("indemnity", :choice("full"))]
+}
+
+test "striking a term needs limits that say absent" {
+  deal = ordered([("exclusivity", days(365))])
+  expect review_with(buyer(), deal, [("exclusivity", :within(Limits { absent: true }))]).asks()
+    == [("exclusivity", :struck)]
+
+  found = review_with(buyer(), deal, [("exclusivity", :within(at_most(:days(30))))])
+  expect found.counterproposal is none and found.would_ask() == [("exclusivity", :struck)]
+  expect found.assessment.referrals
+    == [:red_line("exclusivity"), :would_have_to_move("exclusivity")]
+}
+
+test "a deadlock is put on the fewest topics, before it's put in the fewest changes" {
+  // Without a stance, only the cap would change. That's still nearest if the indemnity is firm too.
+  deal = ordered([("cap", months_of_fees(6)), ("indemnity", :struck), ("notice", days(30))])
+  found = review_with(buyer(), deal, [("cap", :firm), ("indemnity", :firm)])
+  expect found.verdict == :refer and found.would_ask() == [("cap", months_of_fees(24))]
+
+  var draft = buyer()
+  draft.rules["law"] = Rule { preferred: Limits { one_of: ["Ohio"] } }
+  stuck = review_with(draft, deal, [("law", :firm), ("cap", :firm)])
+  expect stuck.assessment.referrals == [:would_have_to_move("law")]
+  expect stuck.would_ask()
+    == [("notice", days(90)), ("indemnity", :choice("full")), ("law", :choice("Ohio"))]
+}
+
+test "a firm dispute stays unsettled, and a deadlock has no partial counterproposal" {
+  var deal = ordered([("notice", days(30)), ("audit", days(5))])
+  deal.ranks[0].push(document("Rider", [("notice", days(45))]))
+  found = review_with(buyer(), deal, [("notice", :firm), ("audit", :firm)])
+  expect found.counterproposal is none and found.would_ask() == [("notice", days(30))]
+  expect found.assessment.referrals
+    == [:disputed("notice"), :uncovered("audit"), :would_have_to_move("notice")]
+}
+
+test "the playbook's figure wins a tie with theirs on another topic" {
+  // Either topic can mend the clash. Each takes a second step, since its first is ruled out.
+  rule = Rule {
+    preferred: at_least_days(60),
+    fallbacks: [
+      Fallback { name: "short", accepts: at_least_days(30) },
+      Fallback { name: "shortest", accepts: at_least_days(10) },
+    ],
+  }
+
+  draft = Draft {
+    currency: "USD",
+    rules: Map.of_pairs([("notice", rule), ("cure", rule)]),
+    never_together: [Map.of_pairs([("notice", "shortest"), ("cure", "shortest")])],
+  }
+
+  deal = deal_of([[document("Main", [("notice", days(10)), ("cure", days(10))])]])
+  (mine, theirs): (Text, Text) = each(("notice", "cure"), ("cure", "notice"))
+  expect review_with(draft, deal, [
+    (mine, :within(at_least_days(60))),
+    (theirs, :within(at_least_days(45))),
+  ]).asks() == [(mine, days(60))]
+}
+
+test "a share of no fees in a stance comes to nothing, and the deal is still judged" {
+  rule = Rule { preferred: Limits { cap: CapRange { at_least: :amount(100) } } }
+  draft = Draft { currency: "USD", rules: Map.of_pairs([("cap", rule)]) }
+  (amount, referrals): (Money, List<Referral>) = each((100, []), (99, [:would_have_to_move("cap")]))
+  deal = Deal { ..deal_of([[document("Main", [("cap", :cap(:amount(amount)))])]]), annual_fees: 0 }
+  theirs = Limits { cap: CapRange { at_most: :months_of_fees(12) } }
+  expect review_with(draft, deal, [("cap", :within(theirs))]).assessment.referrals == referrals
 }

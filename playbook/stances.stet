@@ -46,6 +46,11 @@ pub fn Stance.new(by_topic: Map<Text, Leeway>, playbook: Playbook, deal: Deal) -
   Stance { by_topic }
 }
 
-pub fn Stance.rules_out(self, change: Change, basis: Basis) -> Bool {
+fn Stance.rules_out(self, change: Change, basis: Basis) -> Bool {
   @by_topic.get(change.topic) is some(leeway) and not leeway.permits(change.term, basis)
+}
+
+// Lists the topics on which these changes go against the stance, in their order.
+pub fn Stance.topics_against(self, changes: [Change], basis: Basis) -> List<Text> {
+  changes.filter(change => @rules_out(change, basis)).map(change => change.topic)
 }

@@ -44,6 +44,7 @@ fn Report.referral(self, referral: Referral) -> Text {
     :red_line(topic) => "{topic}: beyond a red line"
     :uncovered(topic) => "{topic}: the playbook has no rule for it ({@sources(topic).join("; ")})"
     :no_counterproposal => "no counterproposal was found that meets the whole playbook"
+    :would_have_to_move(topic) => "{topic}: the other side would have to move"
   }
 }
 
