@@ -3,7 +3,7 @@
 import cli
 import io
 import json
-import playbook { Deal, Playbook, Verdict }
+import playbook { Deal, Playbook, Stance, Verdict }
 import system
 import ./report
 
@@ -14,10 +14,17 @@ type Command =
   // print the deal with the counterproposal added, and exit with 0 if it can be signed
   | counter(Files)
 
-data Files { playbook: cli.File, deal: cli.FileOrDash }
+data Files {
+  playbook: cli.File,
+  deal: cli.FileOrDash,
+  stance: cli.File?,  // what the other side will agree to
+}
 
 Command is cli.Cli
-Files is cli.Cli { playbook as "PLAYBOOK", deal as "DEAL" }
+
+Files is cli.Cli {
+  playbook as "PLAYBOOK", deal as "DEAL", stance as "--stance FILE"
+}
 
 type Failure { message: Text }
 
@@ -37,7 +44,7 @@ fn explain(error: json.Error) -> Text {
   json.Error { ..error, path }.public_message()
 }
 
-fn load(files: Files) -> (Playbook, Deal) {
+fn load(files: Files) -> (Playbook, Deal, Stance) {
   book_json = io.read(files.playbook.path()) catch e { fail Failure { message: "{e}" } }
   book = playbook.read_playbook(book_json) catch e {
     reason = if e is json.Error(error) { explain(error) } else { "{e}" }
@@ -53,7 +60,14 @@ fn load(files: Files) -> (Playbook, Deal) {
     fail Failure { message: "in the deal: {reason}" }
   }
 
-  (book, deal)
+  stance_file = files.stance else return (book, deal, Stance.free())
+  stance_json = io.read(stance_file.path()) catch e { fail Failure { message: "{e}" } }
+  stance = playbook.read_stance(stance_json, book, deal) catch e {
+    reason = if e is json.Error(error) { explain(error) } else { "{e}" }
+    fail Failure { message: "in the stance: {reason}" }
+  }
+
+  (book, deal, stance)
 }
 
 fn print(text: Str) {
@@ -61,15 +75,15 @@ fn print(text: Str) {
 }
 
 fn print_review(files: Files) -> u8 {
-  (book, deal) = load(files)
-  review = playbook.review(book, deal)
-  print(report.write(book, deal, review))
+  (book, deal, stance) = load(files)
+  review = playbook.review(book, deal, stance)
+  print(report.write(book, deal, stance, review))
   exit_code(review.verdict)
 }
 
 fn print_counter(files: Files) -> u8 {
-  (book, deal) = load(files)
-  review = playbook.review(book, deal)
+  (book, deal, stance) = load(files)
+  review = playbook.review(book, deal, stance)
   if review.counterproposal is none and review.verdict is :refer {
     return io.report(
       exit_code(:refer),

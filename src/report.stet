@@ -1,14 +1,15 @@
 // A review as a report for people to read.
 
 import playbook {
-  Basis, Concession, Counterproposal, Deal, Finding, Playbook, Referral, Review, Verdict,
+  Basis, Change, Concession, Counterproposal, Deal, Finding, Playbook, Referral, Review, Stance,
+  Verdict,
 }
 import printf
 import ./wording { Wording }
 
-pub fn write(book: Playbook, deal: Deal, review: Review) -> Text {
+pub fn write(book: Playbook, deal: Deal, stance: Stance, review: Review) -> Text {
   basis = Basis { annual_fees: deal.annual_fees, holidays: book.max_holidays }
-  report = Report { book, deal, wording: Wording { currency: deal.currency, basis } }
+  report = Report { book, deal, stance, wording: Wording { currency: deal.currency, basis } }
   found = review.assessment
 
   var lines: List<Text> = ["Verdict: {verdict_text(review.verdict)}"]
@@ -16,12 +17,13 @@ pub fn write(book: Playbook, deal: Deal, review: Review) -> Text {
   lines += section("Terms", found.findings.flat_map(finding => report.finding(finding)))
   lines += section("Not acceptable together", found.clashes.map(clash => report.clash(clash)))
   if review.counterproposal is some(proposal) { lines += report.counterproposal(proposal) }
+  lines += section("If they moved", report.changes(review.if_they_moved))
 
   // The other side writes the deal's names, and a line break in one could forge a verdict.
   lines.map(line => printf.replace_control_chars(line) + "\n").join("")
 }
 
-type Report { book: read Playbook, deal: read Deal, wording: Wording }
+type Report { book: read Playbook, deal: read Deal, stance: read Stance, wording: Wording }
 
 table verdict_text(verdict: Verdict) -> Str {
   :sign      => "sign"
@@ -80,6 +82,12 @@ fn Report.finding(self, finding: Finding) -> List<Text> {
     }
   }
 
+  match @stance.by_topic.get(finding.topic) {
+    some(:firm) => details.push("the other side won't move")
+    some(:within(limits)) => details.push("the other side's limits: {@wording.limits(limits)}")
+    none => {}
+  }
+
   heading: List<Text> = ["{finding.topic}: {standing}"]
   heading + details.map(line => "  {line}")
 }
@@ -93,8 +101,12 @@ fn Report.clash(self, concessions: [Concession]) -> Text {
     .join(", with ")
 }
 
+fn Report.changes(self, changes: [Change]) -> List<Text> {
+  changes.map(change => "{change.topic}: {@wording.term(change.term)}")
+}
+
 fn Report.counterproposal(self, proposal: Counterproposal) -> List<Text> {
-  changes = proposal.changes.map(change => "{change.topic}: {@wording.term(change.term)}")
+  changes = @changes(proposal.changes)
   if proposal.is_complete() { return section("Counterproposal", changes) }
 
   section("Partial counterproposal, which leaves {proposal.left_open.join(", ")} open", changes)

@@ -1,0 +1,4 @@
+{
+  "liability_cap": "firm",
+  "data_breach_cap": {"cap": {"at_most": {"amount": 2000000.00}}}
+}
