@@ -13,6 +13,7 @@ import ./measures { Measures, known_periods }
 import ./periods { Period }
 import ./positions { Combination, Draft, Fallback, Playbook, Rule }
 import ./review { Verdict, review }
+import ./stances { Leeway, Stance }
 
 // Deals also mention "audit", which has no rule, and "address", which is ignored.
 const ruled_topics: List<Text> = ["cap", "notice", "cure"]
@@ -186,6 +187,17 @@ fn Maker.deal(edit self) -> Deal {
   Deal { currency: "USD", annual_fees, ranks: [documents[..2], documents[2..]] }
 }
 
+fn Maker.stance(edit self) -> Map<Text, Leeway> {
+  var stance = Map<Text, Leeway>()
+  for topic in ruled_topics {
+    if @one_in(4) { continue }
+    stance[topic] = if @one_in(5) { :firm } else { :within(@limits(topic)) }
+  }
+
+  if @one_in(4) { stance["address"] = :firm }
+  stance
+}
+
 // The terms of the highest documents that mention the topic.
 fn governing_terms(deal: Deal, topic: Str) -> List<Term> {
   for rank in deal.ranks {
@@ -208,7 +220,7 @@ fn terms_in_force(deal: Deal) -> Terms {
   Map.of(ruled_topics, topic => (topic, in_force(deal, topic)))
 }
 
-type Model { draft: Draft, measures: read Measures }
+type Model { draft: Draft, measures: read Measures, stance: Map<Text, Leeway> = Map() }
 
 fn Model.standing(self, topic: Str, terms: Terms) -> Standing {
   rule = @draft.rules[topic]
@@ -279,6 +291,26 @@ fn Model.limits_on(self, topic: Str) -> List<Limits> {
   [own.preferred] + own.fallbacks.map(fallback => fallback.accepts) + protecting
 }
 
+fn Model.limits_of_both(self, topic: Str) -> List<Limits> {
+  var both = @limits_on(topic)
+  if @stance.get(topic) is some(:within(theirs)) { both.push(theirs) }
+  both
+}
+
+fn Model.may_become(self, topic: Str, effective: Effective) -> Bool {
+  match @stance.get(topic) {
+    none => true
+    some(:firm) => false
+    some(:within(theirs)) => @measures.allows(theirs, effective)
+  }
+}
+
+fn Model.topics_against(self, present: Terms, tried: Terms) -> List<Text> {
+  ruled_topics.filter(
+    topic => tried[topic] != present[topic] and not @may_become(topic, tried[topic])
+  )
+}
+
 // Lists the terms that could be written, whether or not the playbook has their figures. Of those
 // that no limits tell apart, it keeps one.
 fn Model.alternatives(self, topic: Str) -> List<Effective> {
@@ -289,7 +321,7 @@ fn Model.alternatives(self, topic: Str) -> List<Effective> {
     known_periods().map(period => Term.period(period))
   }
 
-  tests = @limits_on(topic)
+  tests = @limits_of_both(topic)
   Map
     .of(
       terms,
@@ -301,7 +333,9 @@ fn Model.alternatives(self, topic: Str) -> List<Effective> {
     .values()
 }
 
-fn Model.fewest_changes(self, present: Terms) -> Int? {
+// Returns the fewest topics on which the stance has to be gone against, and then the fewest
+// changes.
+fn Model.least_needed(self, present: Terms) -> (Int, Int)? {
   var tries: List<Terms> = [present]
   for topic in ruled_topics {
     alternatives = @alternatives(topic)
@@ -312,7 +346,12 @@ fn Model.fewest_changes(self, present: Terms) -> Int? {
 
   tries
     .filter(tried => @accepts(tried))
-    .map(tried => ruled_topics.count(topic => tried[topic] != present[topic]))
+    .map(
+      tried => (
+        @topics_against(present, tried).size,
+        ruled_topics.count(topic => tried[topic] != present[topic]),
+      )
+    )
     .min()
 }
 
@@ -321,10 +360,16 @@ fn with_term(take terms: Terms, topic: Str, effective: Effective) -> Terms {
   terms
 }
 
-// The playbook's own caps and periods on a topic, and the periods' equivalents in days.
+// The playbook's own figures on a topic, and those of the other side's that it would agree to.
 fn Model.figures(self, topic: Str) -> List<Term> {
+  @figures_in(@limits_on(topic))
+    + @figures_in(@limits_of_both(topic)).filter(term => @may_become(topic, :stated(term)))
+}
+
+// The caps and periods in these limits, and the periods' equivalents in days.
+fn Model.figures_in(self, tests: [Limits]) -> List<Term> {
   var figures = List<Term>()
-  for limits in @limits_on(topic) {
+  for limits in tests {
     if limits.cap?.at_least is some(low) { figures.push(:cap(low)) }
     if limits.cap?.at_most is some(high) { figures.push(:cap(high)) }
     if limits.period?.at_least is some(low) { figures += with_days(low, @measures.longest(low)) }
@@ -343,7 +388,7 @@ fn with_days(period: Period, hours: Int) -> List<Term> {
 }
 
 fn Model.may_offer(self, deal: Deal, change: Change) -> Bool {
-  tests = @limits_on(change.topic)
+  tests = @limits_of_both(change.topic)
   @figures(change.topic).has(change.term)
     or governing_terms(deal, change.topic).has(change.term)
     or change.term is :struck | :choice(_)
@@ -363,6 +408,7 @@ fn Model.nearer_figure(self, deal: Deal, topic: Str, proposed: Terms) -> Term? {
     figure => written.filter_map(from => @measures.gap(from, figure)).min() is some(gap)
       and not (asked_gap is some(limit) and gap >= limit)
       and @accepts(with_term(proposed, topic, :stated(figure)))
+      and (@may_become(topic, :stated(figure)) or not @may_become(topic, :stated(asked)))
   )
 }
 
@@ -370,7 +416,7 @@ fn Model.nearer_figure(self, deal: Deal, topic: Str, proposed: Terms) -> Term? {
 fn Model.lacks_fees(self, deal: Deal) -> Bool {
   deal.annual_fees == 0
     and ruled_topics
-      .flat_map(topic => @figures(topic))
+      .flat_map(topic => @figures_in(@limits_on(topic)))
       .any(
         figure => json.encode_deep(figure).contains("of_fees")
           and @measures.gap(figure, :cap(:amount(0))) == 0
@@ -380,7 +426,7 @@ fn Model.lacks_fees(self, deal: Deal) -> Bool {
 // Returns the verdict, once all of the review has been checked.
 fn Model.check(self, deal: Deal) -> Verdict {
   playbook = Playbook.new(@draft)
-  found = review(playbook, deal)
+  found = review(playbook, deal, Stance.new(@stance, playbook, deal))
   if @lacks_fees(deal) {
     expect found.verdict == :refer and found.counterproposal is none
     expect found.assessment.findings.is_empty() and found.assessment.referrals == [:no_fees]
@@ -393,28 +439,49 @@ fn Model.check(self, deal: Deal) -> Verdict {
   ) == ruled_topics.map(topic => (topic, present[topic], @standing(topic, present)))
   expect found.assessment.clashes.size == @clash_count(present)
 
-  fewest = @fewest_changes(present)
   var referrals = @referrals(deal)
-  if fewest is none { referrals.push(:no_counterproposal) }
+  (against, fewest) = @least_needed(present) else {
+    expect found.assessment.referrals == referrals + [:no_counterproposal]
+    expect found.verdict == :refer
+      and found.counterproposal is none
+      and found.if_they_moved.is_empty()
+    return :refer
+  }
+
+  expect (found.counterproposal is none) == (fewest == 0 or against > 0)
+  expect found.if_they_moved.is_empty() == (against == 0)
+  changes = found.counterproposal?.changes else found.if_they_moved
+  expect changes.size == fewest
+
+  // What's sent to the other side is the file, so that's what has to pass.
+  amended = read_deal(write_deal(deal.amended(changes)))
+  proposed = terms_in_force(amended)
+  expect @accepts(proposed)
+
+  stuck = @topics_against(present, proposed)
+  expect stuck.size == against
+  for topic in stuck { referrals.push(:would_have_to_move(topic)) }
   expect found.assessment.referrals == referrals
   expect found.verdict
     == if not referrals.is_empty() { :refer } else if fewest == 0 { :sign } else { :negotiate }
 
-  expect (found.counterproposal is none) == (fewest is none or fewest == 0)
-  proposal = found.counterproposal else return found.verdict
-  expect proposal.changes.size == fewest
-
-  // What's sent to the other side is the file, so that's what has to pass.
-  amended = read_deal(write_deal(deal.amended(proposal.changes)))
-  proposed = terms_in_force(amended)
-  expect @accepts(proposed)
-  for change in proposal.changes {
-    expect @may_offer(deal, change) and @nearer_figure(deal, change.topic, proposed) is none
+  // The changes that would be asked with no stance are kept, if no others fit better.
+  usual = review(playbook, deal).counterproposal?.changes else []
+  if not @stance.is_empty()
+      and @topics_against(present, terms_in_force(deal.amended(usual))).size == against {
+    expect changes == usual
+  } else {
+    for change in changes {
+      expect @may_offer(deal, change) and @nearer_figure(deal, change.topic, proposed) is none
+    }
   }
 
   for topic in ["audit", "address"] { expect in_force(amended, topic) == in_force(deal, topic) }
   is_open = referrals.has(:uncovered("audit"))
-  expect proposal.left_open == if is_open { ["audit"] } else { [] }
+  if found.counterproposal is some(proposal) {
+    expect proposal.left_open == if is_open { ["audit"] } else { [] }
+  }
+
   expect review(playbook, amended).verdict == if is_open { :refer } else { :sign }
   found.verdict
 }
@@ -475,8 +542,39 @@ test "reviews agree with the model where the deal has no fees" {
   for seed in 0..1000 {
     var maker = Maker { rng: random.new(u64(seed)), periods: short_periods }
     model = Model { draft: maker.draft(0), measures }
-    verdicts.increment(model.check(Deal { ..maker.deal(), annual_fees: 0 }))
+    deal = Deal { ..maker.deal(), annual_fees: 0 }
+    verdicts.increment(model.check(deal))
+    _ = Model { ..model, stance: maker.stance() }.check(deal)
   }
 
   expect Verdict.all.all(verdict => verdicts[verdict] >= 5)
+}
+
+test "reviews agree with the model where the other side has a stance" {
+  holidays = each(0..3)
+  periods = each(short_periods, long_periods)
+  measures = Measures.new(annual_fees, holidays)
+
+  var deadlocks = 0, ways_round = 0
+  for seed in 0..500 {
+    var maker = Maker { rng: random.new(u64(3 * seed + holidays)), periods }
+    draft = if seed % 4 == 0 {
+      maker.overlapping_draft(u8(holidays))
+    } else {
+      maker.draft(u8(holidays))
+    }
+
+    (deal, stance) = (maker.deal(), maker.stance())
+    _ = Model { draft, measures, stance }.check(deal)
+
+    playbook = Playbook.new(draft)
+    found = review(playbook, deal, Stance.new(stance, playbook, deal))
+    if not found.if_they_moved.is_empty() {
+      deadlocks += 1
+    } else if found != review(playbook, deal) {
+      ways_round += 1
+    }
+  }
+
+  expect deadlocks >= 50 and ways_round >= 25
 }
