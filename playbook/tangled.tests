@@ -7,6 +7,7 @@ import ./limits { CapRange, Limits }
 import ./positions { Combination, Draft, Fallback, Playbook, Rule }
 import ./review { review }
 import ./samples { at_least_days, at_most, days, deal_of, document }
+import ./stances { Leeway, Stance }
 
 const topic_count = 60
 
@@ -119,4 +120,28 @@ test "protections that pull both ways still get a counterproposal" {
   expect found.verdict == :negotiate
   expect found.counterproposal is some(proposal)
     and review(playbook, deal.amended(proposal.changes)).verdict == :sign
+}
+
+test "a stance on half of the topics gets a way round it, or a deadlock" {
+  var rng = random.new(u64(each(0..10)))
+  playbook = Playbook.new(tangle(edit rng))
+  deal = poor_deal(edit rng)
+
+  // Every preferred term fits the first stance. The second won't mend any term that's too short.
+  is_deadlocked = each(false, true)
+  var by_topic = Map<Text, Leeway>()
+  while by_topic.size < topic_count / 2 {
+    by_topic[random_topic(edit rng)] = if not is_deadlocked {
+      :within(at_least_days(u32(45 + 30 * rng.below(2))))
+    } else if rng.below(2) == 0 {
+      :within(at_most(:days(20)))
+    } else {
+      :firm
+    }
+  }
+
+  found = review(playbook, deal, Stance.new(by_topic, playbook, deal))
+  expect found.verdict == if is_deadlocked { :refer } else { :negotiate }
+  changes = found.counterproposal?.changes else found.if_they_moved
+  expect review(playbook, deal.amended(changes)).verdict == :sign
 }

@@ -1,6 +1,7 @@
 #!/usr/bin/env python3
 # Runs large and tangled playbooks through the built program, $PROGRAM. Within the time limit, each
-# has to get a counterproposal that can be signed, or be referred if its rules conflict.
+# has to get a counterproposal that can be signed, or be referred if its rules conflict. The others are
+# then reviewed with stances on half of their topics, and get a way round each or a deadlock.
 import json, os, random, subprocess, time
 
 rng = random.Random(1)
@@ -10,8 +11,8 @@ def at_least(months):
     return {"period": {"at_least": {"months": months}}}
 
 
-def run(command, deal):
-    args = [os.environ["PROGRAM"], command, "playbook.json", "-"]
+def run(command, deal, *options):
+    args = [os.environ["PROGRAM"], command, "playbook.json", "-", *options]
     return subprocess.run(args, input=deal, capture_output=True, text=True, timeout=50)
 
 
@@ -30,6 +31,24 @@ conflicting_rules = {
         ],
     },
 }
+
+
+# Every preferred term fits the first stance. The others rule out some changes that have to be made.
+def check_stances(deal, topics):
+    draw = random.Random(len(topics))
+    for entries, exit_code in [
+        ([{"period": {"at_least": {"days": days}}} for days in (45, 75, 100)], 1),
+        (["firm"], 3),
+        (["firm"] + [{"period": {"at_most": {"days": days}}} for days in (45, 70)], 3),
+    ]:
+        with open("stance.json", "w") as file:
+            json.dump({topic: draw.choice(entries) for topic in draw.sample(topics, len(topics) // 2)}, file)
+
+        started = time.time()
+        reviewed = run("review", deal, "--stance", "stance.json")
+        print(f"  with a stance, exit code {exit_code}: {time.time() - started:.2f} s")
+        assert reviewed.returncode == exit_code
+        assert ("If they moved:" in reviewed.stdout) == (exit_code == 3)
 
 
 def check(topic_count, document_count, protection_count, combination_count, has_conflict=False):
@@ -74,6 +93,7 @@ def check(topic_count, document_count, protection_count, combination_count, has_
     assert reviewed.returncode == 1
     proposed = run("counter", json.dumps(deal))
     assert proposed.returncode == 0 and run("review", proposed.stdout).returncode == 0
+    check_stances(json.dumps(deal), topics)
 
 
 check(topic_count=60, document_count=3, protection_count=120, combination_count=30)
