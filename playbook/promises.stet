@@ -2,9 +2,10 @@
 // code that it judges.
 
 import ./caps { Cap }
-import ./deals { Deal }
+import ./deals { Change, Deal }
 import ./limits { Basis, CapRange, Limits, PeriodRange }
 import ./positions { Concession, Fallback, Playbook, Rule }
+import ./stances { Stance }
 
 pub spec fn can_be_signed(playbook: Playbook, deal: Deal) -> Bool {
   can_be_judged(playbook, deal)
@@ -155,4 +156,13 @@ pub spec fn covers(topic: Str, playbook: Playbook, deal: Deal) -> Bool {
   playbook.rules.has(topic)
     or playbook.ignored_topics.has(topic)
     or deal.effective(topic) is :unstated | :stated(:struck)
+}
+
+// The change is on a free topic, or is to a term that the other side's limits allow.
+pub spec fn fits(change: Change, stance: Stance, playbook: Playbook, deal: Deal) -> Bool {
+  match stance.by_topic.get(change.topic) {
+    none => true
+    some(:firm) => false
+    some(:within(limits)) => limits.allow(:stated(change.term), agreed_basis(playbook, deal))
+  }
 }

@@ -10,6 +10,8 @@ import ./positions {
   Combination, Concession, Draft, Fallback, Playbook, Rule, is_named, stands_for,
 }
 import ./promises { avoids, can_be_signed, counts_as, has_no_clash, has_share_of_fees, reaches }
+import ./review { review }
+import ./stances { Stance }
 
 // The term stands in a document that no higher one overrides on this topic.
 spec fn prevails(deal: Deal, topic: Str, term: Term, at: Size) -> Bool {
@@ -218,4 +220,31 @@ pub proof fn a_disputed_term_is_never_signed(playbook: Playbook, deal: Deal, top
   require deal.effective(topic) is :disputed, not playbook.ignored_topics.has(topic)
 
   claim not can_be_signed(playbook, deal)
+}
+
+// Once a counterproposal is added to the deal, each topic in the other side's stance either stands
+// as it did, or has a term that's within their limits.
+pub proof fn a_counterproposal_takes_nothing_that_was_refused(
+  playbook: Playbook,
+  deal: Deal,
+  stance: Stance,
+  topic: Text,
+) {
+  require stance.by_topic.has(topic)
+
+  spec basis = Basis { annual_fees: deal.annual_fees, holidays: playbook.max_holidays }
+  claim if review(playbook, deal, stance) returns found
+      and found.counterproposal is some(offered)
+      and deal.amended(offered.changes) returns amended {
+    amended.effective(topic) == deal.effective(topic)
+      or (stance.by_topic[topic] is :within(limits)
+        and limits.allow(amended.effective(topic), basis))
+  }
+}
+
+// Nothing that the other side says gets a deal signed, or keeps one from being signed.
+pub proof fn a_stance_never_decides_what_is_signed(playbook: Playbook, deal: Deal, stance: Stance) {
+  claim if review(playbook, deal, stance) returns found and review(playbook, deal) returns usual {
+    (found.verdict is :sign) == (usual.verdict is :sign)
+  }
 }

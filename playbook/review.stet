@@ -4,7 +4,7 @@ import ./assessment { Assessment, assess, basis_of, reason_not_to_judge, uncover
 import ./counter
 import ./deals { Change, Deal }
 import ./positions { Playbook }
-import ./promises { can_be_judged, can_be_signed, covers, is_covered, needs_counsel }
+import ./promises { can_be_judged, can_be_signed, covers, fits, is_covered, needs_counsel }
 import ./stances { Stance }
 
 pub type Verdict = sign | negotiate | refer
@@ -46,11 +46,33 @@ pub fn review(playbook: Playbook, deal: Deal, stance: Stance = Stance.free()) ->
   }
 
   claim if result.verdict is :refer and not needs_counsel(playbook, deal) {
-    result.counterproposal is none and result.assessment.referrals.has(:no_counterproposal)
+    result.counterproposal is none
+      and (result.assessment.referrals.has(:no_counterproposal)
+        or not result.if_they_moved.is_empty())
   }
+
+  claim if result.counterproposal is some(offered) {
+    every change in offered.changes { fits(change, stance, playbook, deal) }
+  }
+
+  // A deadlock is referred, with changes that would do, and that the stance really is against.
+  claim if not result.if_they_moved.is_empty() {
+    result.verdict is :refer
+      and result.counterproposal is none
+      and any change in result.if_they_moved { not fits(change, stance, playbook, deal) }
+  }
+
+  claim if not result.if_they_moved.is_empty() and is_covered(playbook, deal) {
+    can_be_signed(playbook, deal.amended(result.if_they_moved))
+  }
+
+  // The stance has no part in how the terms are judged.
+  claim identical(result.assessment.findings, assess(playbook, deal).findings)
+  claim identical(result.assessment.clashes, assess(playbook, deal).clashes)
 
   claim if not can_be_judged(playbook, deal) {
     result.counterproposal is none
+      and result.if_they_moved.is_empty()
       and result.assessment.findings.is_empty()
       and result.assessment.clashes.is_empty()
       and result.assessment.referrals.size == 1
