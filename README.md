@@ -22,8 +22,34 @@ In that deal, an order form overrides an unlimited data breach cap. The new cap 
 
 `review` exits with 0 to sign, 1 to negotiate and 3 to refer. `counter` exits with 0 if what it prints can be signed, and with 3 if the counterproposal is partial or there's none. Both exit with 2 for an error.
 
+### A second round
+Say the vendor won't touch the liability cap, and will never go above 2,000,000 for a data breach. Record that as their *stance*, as examples/stance.json does:
+
+    {"liability_cap": "firm",
+     "data_breach_cap": {"cap": {"at_most": {"amount": 2000000.00}}}}
+
+Both commands take it as an option:
+
+    tmp/main review examples/playbook.json examples/deal.json --stance examples/stance.json
+
+The report notes the stance under those two terms, and now ends with a way round it:
+
+    Counterproposal:
+      data_breach_cap: USD 1,000,000.00
+      breach_notice: 48 hours
+      termination_notice: 30 days
+
+If the counterproposal that you'd get without a stance fits it, you get that one. Otherwise you get the nearest that fits, which may use their figures as well as yours. Yours win a tie. A stance changes no standing or clash, and never decides whether a deal is signed.
+
+If there are counterproposals but none fits, that's a *deadlock*, and the deal is referred with no counterproposal. Counsel is shown the nearest of the changes that go against the stance on the fewest topics. Had the vendor been firm on `termination_notice` too, the report would have:
+
+    For counsel:
+      termination_notice: the other side would have to move
+
+It would end with those same three changes, under "If they moved:".
+
 ## The files
-Both are JSON, and examples/ has one of each. A misspelled field is an error. An error inside a term or a rule names its topic. A file that isn't JSON at all has no topics, so a syntax error gives its position instead.
+All three are JSON, and examples/ has one of each. A misspelled field is an error. An error inside a term, a rule or a stance's entry names its topic. A file that isn't JSON at all has no topics, so a syntax error gives its position instead.
 
 **A deal** has a `currency`, its `annual_fees`, its `documents` and their `precedence`. That lists ranks of document names, highest first, and the documents in one rank are equal. A document has a `name`, a `kind` (`main_agreement`, `schedule`, `order_form` or `amendment`), and `terms` by topic:
 
@@ -47,6 +73,11 @@ Both are JSON, and examples/ has one of each. A misspelled field is an error. An
 
 Limits allow a term if any of their fields does: `"cap"` or `"period"` with `at_least`, `at_most` or both, `"one_of": [choices]`, and `"absent": true`.
 
+**A stance** has an entry for each topic that isn't free.
+- `"firm"` means that the topic can't be changed at all, so a missing term stays missing, and a dispute stays unsettled.
+- Limits mean that it can be changed only to a term that they allow, at the deal's fees and with the playbook's holidays. Striking it needs `absent`. Leaving it as it stands always fits.
+- A topic that neither the playbook nor any document names is an error. An entry for a topic that's ignored, or has no rule, has no effect.
+
 **Hidden fallbacks.** A term stands at the first fallback that it meets, so an earlier fallback can hide a later one. "At least 250,000" hides "at least 12 months of fees" once the fees reach 250,000.
 - One set of limits *covers* another if it allows each kind of term, each choice and any absence that the other does, and, for the kinds that the other allows, each end that it sets is also set by the other, at least as strictly. Ends are compared as terms are, at the deal's fees and with the playbook's holidays.
 - A fallback *hides* a later one if what it accepts covers what the later one accepts, and each protection that it requires covers one that the later one requires on the same topic.
@@ -57,6 +88,8 @@ Limits allow a term if any of their fields does: `"cap"` or `"period"` with `at_
 
 ## The library
 Copy playbook/ into a Stet project, and add `folder playbook restricted` to its package.stet. The library uses no files, clock or network. playbook/playbook.stet lists its types, which you can build yourself in place of reading JSON. If reading fails with a `json.Error`, show its `public_message()`, since its plain text has a `*` for each topic.
+
+To counter within a stance, get one from `playbook.read_stance(source, book, deal)` or `Stance.new`, and call `playbook.review(book, deal, stance)`. In a deadlock, the review's `if_they_moved` has the changes.
 
 To try it, make a project with `stet new DIR tool empty`, and copy playbook/ and examples/ into it. The program below reads two files, which package.stet has to allow, so replace that file's `limits` block with:
 
@@ -94,18 +127,21 @@ fn main() {
 - Amounts, months of fees, percentages of fees, and the greater or lesser of any of them are valued and compared with no rounding. No figure passes for an unlimited cap.
 - A period that's allowed is within its limits whichever day the notice is given, and wherever up to `max_holidays` holidays fall in it. The calendar behind this proof is playbook/calendar.stet, which gives every day 24 hours, and ends a period at the time of day that it began. Periods on one scale, such as weeks and days, compare exactly. That periods on different scales aren't refused needlessly is only tested.
 - If a deal with no fees is signed, then any position or protection that allows a cap of 0.00 would allow it whatever the fees were.
-- A deal that's in another currency, or lacks the fees that a cap figure needs, is referred with nothing judged and no counterproposal. A deal is also referred if it has a dispute on a topic that isn't ignored, a term with no rule, or a term beyond a red line. Any other deal is referred only when no counterproposal was found. A counterproposal leaves open exactly the terms that have no rule and aren't ignored.
+- A deal that's in another currency, or lacks the fees that a cap figure needs, is referred with nothing judged and no counterproposal. A deal is also referred if it has a dispute on a topic that isn't ignored, a term with no rule, or a term beyond a red line. Any other deal is referred only when no counterproposal was found, or none that fits the stance. A counterproposal leaves open exactly the terms that have no rule and aren't ignored.
+- A counterproposal, complete or partial, changes no firm topic, and changes a topic that has the other side's limits only to a term that they allow. A deal is signed with a stance exactly when it's signed without one, and has the same standings and clashes.
+- A review that says what would do if they moved is a referral with no counterproposal, and at least one of those changes goes against the stance. That there was no way round is only tested.
 - A playbook keeps the currency, rules, holidays and ignored topics that it was given, and each name in `never_together` stands for the fallback of that name.
 - Turning a deal file's fields into a deal, or a deal into those fields, keeps its currency, fees, documents and order of precedence, with equal documents still equal. These last two proofs stop short of the JSON text, and don't say which files are refused.
 
-**Checked on every call:** a complete counterproposal passes the same review, and a verdict to negotiate comes with one. If that failed, the library would panic and not return it. The search that finds the counterproposal isn't proved.
+**Checked on every call:** a complete counterproposal passes the same review, and a verdict to negotiate comes with one. The changes under "If they moved" pass too, if every term has a rule or is ignored. If that failed, the library would panic and not return it. The search that finds the counterproposal isn't proved.
 
 **Only tested:**
 - That a counterproposal is found if there is one, that it's the nearest, and that a partial one mends all but the topics that it leaves open. Two slow models try the alternatives on 5,900 random playbooks. In 4,900 of those, the figures mix hours, days, business days and months, with up to 2 holidays, and caps mix amounts and shares of fees.
+- With a stance: that a counterproposal is found if one fits, that it's the one without a stance if that fits, and otherwise the nearest, and that a deadlock names the fewest topics. One of those models checks 4,000 reviews with random stances.
 - That limits which cover others allow every term that the others do.
-- That 60 linked topics get their verdict promptly, even where rules conflict or protections pull both ways.
+- That 60 linked topics get their verdict promptly, even where rules conflict or protections pull both ways, and with a stance on 30 of them.
 - The reasons that come with a verdict: each term's standing and sources, the protections that it lacks, and which clashes and referrals are listed.
-- Reading and writing JSON, which playbooks and deals are refused, and that an error names its topic.
+- Reading and writing JSON, which playbooks, deals and stances are refused, and that an error names its topic.
 - The command, with its report and exit codes, and the steps above for using the library.
 
-**Speed.** 5,000 topics in 20 documents take about half a second. Finding the nearest counterproposal is NP-hard, though, and has no time limit, and the verdict waits for it. If no term is a preferred one, 60 topics that are tied together by 120 protections and 30 combinations take under half a second, whether or not some rules conflict. 100 such topics take up to 10 s, 150 take up to a minute, and 300 can take far longer.
+**Speed.** 5,000 topics in 20 documents take about half a second. Finding the nearest counterproposal is NP-hard, though, and has no time limit, and the verdict waits for it. If no term is a preferred one, 60 topics that are tied together by 120 protections and 30 combinations take under half a second, whether or not some rules conflict. 100 such topics take up to 10 s, 150 take up to a minute, and 300 can take far longer. A stance can add a second search. With one on 30 of those 60 topics, deadlocked or not, a review still took under half a second. Where every term is equally poor, the slowest of 2,800 such reviews took 5 s.
