@@ -1,19 +1,22 @@
 # Notes
 
 ## Open questions about the spec
-- **Should a figure that the stance rules out still count in the ranks?** It does. If my 30 days are ruled out and their 45 would do, then 45 days is the second step on that topic, and a first step on another topic is nearer. Ranking only what fits would make those two tie.
+- **What should a cap become when its nearest round figure isn't acceptable?** "At least 246,400" is nearest to 246,000, which fails my own review, and a figure can round past the other side's limit too. Rules 6 and 9 outrank "nearest", so it takes the multiple on its other side, here 247,000, however far off that is. If that won't do either, it stays as it's offered without rounding.
+- **Does that go for a partial counterproposal?** It does, though rule 6 is only about complete ones. Otherwise it would ask for a cap that my playbook refuses, on a topic that it doesn't leave open.
 
 ## Rules that must always hold
 1. A term that has been overridden never satisfies the playbook.
 2. A conditional concession passes only while its required protection remains in force.
 3. Concessions that I've ruled out together are never signed together, even where an earlier fallback hides one of them.
-4. Money caps are compared exactly in cents. Nothing is rounded in anyone's favor.
+4. Money caps are compared exactly in cents. Nothing is rounded in anyone's favor, and a round figure that I ask for is judged as exactly as any other.
 5. A notice period passes only if it's good enough whichever day the notice is given.
 6. Any complete counterproposal passes the same review.
 7. I'm never told to sign a deal with a term that my playbook doesn't cover, or whose documents contradict each other on a topic that I don't ignore. A contradiction on an ignored topic is still signed.
 8. I'm never told to sign because my share of no fees came to nothing.
 9. A counterproposal never asks for anything that the other side's stance rules out.
 10. A deal is signed with a stance exactly when it's signed without one.
+11. Rounding never changes the verdict, the exit code, or which topics the counterproposal changes.
+12. Unless I ask for round figures, nothing is rounded.
 
 ## Other rules
 - What goes to counsel is whatever the playbook can't settle: documents of equal rank that disagree, a term that the playbook doesn't cover, a term beyond a red line, a deal in another currency, a deal without the fees that a cap figure needs, a deal that no counterproposal mends, and a deal that none mends within the other side's stance.
@@ -32,8 +35,10 @@
 - A month of fees is a twelfth of the annual fees. Counts and percentages are whole numbers below 2^32, and money is from 0 to 2^63 - 1 cents.
 - A deal file needs exactly one main agreement, and each document needs exactly one place in the order of precedence.
 - A protection has to name another topic that has a rule.
-- A counterproposal offers only the playbook's own figures, the stance's, a period's equivalent in days, or a disputing document's term. On a topic whose limits, mine and theirs together, use business days at both ends, it may also offer a period's equivalent in business days. On each topic, those that gain something are ranked by nearness, and "asks for the least" means the lowest total of those ranks. A period's nearness goes by the midpoint of its shortest and longest lengths. Moving a cap or a period is nearer than striking it.
-- With a stance, their figures are ranked along with mine, and fitting the stance counts as a gain. Of two sets of changes that are as near, the one with fewer of their figures wins.
+- Before any rounding, a counterproposal offers only the playbook's own figures, the stance's, a period's equivalent in days, or a disputing document's term. On a topic whose limits, mine and theirs together, use business days at both ends, it may also offer a period's equivalent in business days. On each topic, those that gain something are ranked by nearness, and "asks for the least" means the lowest total of those ranks. A period's nearness goes by the midpoint of its shortest and longest lengths. Moving a cap or a period is nearer than striking it.
+- With a stance, their figures are ranked along with mine, and fitting the stance counts as a gain. A figure that the stance rules out still counts in the ranks. Of two sets of changes that are as near, the one with fewer of their figures wins.
+- Rounding comes after the counterproposal is chosen, and touches only its caps. Each becomes the multiple that's nearest to its exact worth, and halfway goes up, even if that's 0.00. A cap stays as it's offered if it comes to unlimited, or if that multiple is too large for an amount.
+- Round figures are judged together, with protections and combinations. Each cap tries the nearest multiple, then the one on its other side, and then the figure as offered, skipping any that the stance rules out. As few caps as possible give up their first try, and then as few as possible go on to a third.
 - In a deadlock, "If they moved" is the counterproposal that I'd get without a stance, unless other changes go against the stance on fewer topics. Like a partial counterproposal, it leaves a topic with no rule open.
 - A share of fees in a stance comes to 0.00 in a deal with no fees. That doesn't keep the deal from being judged.
 - A stance's topics are checked even if the deal isn't judged. A document names a topic even where its term is struck or overridden.
