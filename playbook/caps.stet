@@ -131,3 +131,24 @@ pub fn Cap.price(self, annual_fees: Money) -> Price? {
   if worth == unlimited_worth { return none }
   Price { cents: worth / parts_per_cent, has_fraction: worth % parts_per_cent != 0 }
 }
+
+// Caps can be rounded to a multiple of this many whole units of their currency.
+pub type RoundTo = Int where 1 <= it <= 1_000_000_000
+
+// Lists the multiples on either side of the cap's worth, nearest first, or just the one that it's
+// equal to. Halfway goes up. The list stops short of one that's too large for an amount.
+pub fn Cap.round_figures(self, round_to: RoundTo, annual_fees: Money) -> List<Money> {
+  worth = @worth(annual_fees)
+  if worth == unlimited_worth { return [] }
+
+  step_cents = i128(round_to) * 100
+  step = step_cents * parts_per_cent
+  below = worth / step * step_cents
+  above = below + step_cents
+  excess = worth % step
+  (nearest, other) = if 2 * excess < step { (below, above) } else { (above, below) }
+
+  var figures: List<Money> = [Amount.units(Int.of(nearest) else return [])]
+  if excess > 0 and Int.of(other) is some(cents) { figures.push(Amount.units(cents)) }
+  figures
+}

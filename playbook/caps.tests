@@ -31,3 +31,37 @@ test "the largest cap on the largest fees is less than unlimited" {
   largest = Cap.months_of_fees(u32.max_value())
   expect largest.is_at_most(:unlimited, fees) and not Cap.unlimited.is_at_most(largest, fees)
 }
+
+test "a cap lies between two round figures, and the nearer comes first" {
+  expect Cap.months_of_fees(24).round_figures(1000, 123_456.78) == [247_000, 246_000]
+  expect Cap.percent_of_fees(200).round_figures(1, 123_456.72) == [246_913, 246_914]
+  expect Cap.lesser_of(:unlimited, :amount(400)).round_figures(1000, 0) == [0, 1000]
+}
+
+test "a cap that's worth a round figure has no other" {
+  expect Cap.greater_of(:amount(5), :months_of_fees(18)).round_figures(10_000, 120_000) == [180_000]
+  expect Cap.amount(0).round_figures(1_000_000_000, 0) == [0]
+}
+
+test "halfway goes up, and a fraction of a cent less goes down" {
+  expect Cap.amount(2500).round_figures(1000, 0) == [3000, 2000]
+  expect Cap.amount(1.50).round_figures(3, 0) == [3, 0]
+  expect Cap.months_of_fees(1).round_figures(1000, 18_000) == [2000, 1000]
+  expect Cap.months_of_fees(1).round_figures(1000, 17_999.99) == [1000, 2000]
+}
+
+test "a cap that comes to unlimited has no round figure" {
+  cap = each(Cap.unlimited, :greater_of(:amount(5), :unlimited))
+  expect cap.round_figures(each(1, 1_000_000_000), 100).is_empty()
+}
+
+test "no round figure is too large for an amount" {
+  largest: Money = 92_233_720_368_547_758.07
+  expect Cap.amount(largest).round_figures(1, 0) == [92_233_720_368_547_758]
+  expect Cap.amount(largest).round_figures(10, 0).is_empty()
+  expect Cap.months_of_fees(u32.max_value()).round_figures(1, largest).is_empty()
+
+  // This cap is itself too large for an amount, but its nearest multiple isn't.
+  expect Cap.percent_of_fees(200).round_figures(1, 46_116_860_184_273_879.10)
+    == [92_233_720_368_547_758]
+}

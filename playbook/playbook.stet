@@ -13,6 +13,8 @@ import ./positions
 import ./review as reviews
 import ./stances
 
+pub type RoundTo = caps.RoundTo
+
 pub type Amount = caps.Amount
 pub type Money = caps.Money
 pub type Cap = caps.Cap
