@@ -1,6 +1,7 @@
 // Works out the nearest terms that a playbook accepts, by putting it to the search.
 
 import ./assessment { basis_of }
+import ./caps { RoundTo }
 import ./deals { Change, Deal, Effective, Term }
 import ./limits { Basis, Limits }
 import ./options
@@ -24,21 +25,7 @@ pub fn nearest_changes(playbook: Playbook, deal: Deal, stance: Stance) -> List<C
 
 fn cheapest_changes(playbook: Playbook, deal: Deal, stance: Stance) -> List<Change>? {
   menus = Menus.new(playbook, deal, stance)
-
-  var demands = playbook.rules.map((topic, rule) => menus.ways(topic, rule, rule.fallbacks.size))
-  for combination in playbook.never_together {
-    // It's enough for one of the topics to do better than its concession.
-    demands.push(combination.flat_map(concession => {
-      rule = playbook.rules[concession.topic]
-      menus.ways(concession.topic, rule, rule.conceded_from(concession.at, menus.basis))
-    }))
-  }
-
-  chosen = try search.cheapest(
-    menus.by_topic.map((_, menu) => 1 + menu.offers.size),
-    demands,
-    drawbacks: menus.drawbacks,
-  )
+  chosen = try menus.cheapest(playbook)
 
   var changes = List<Change>()
   for topic, menu in menus.by_topic {
@@ -49,6 +36,46 @@ fn cheapest_changes(playbook: Playbook, deal: Deal, stance: Stance) -> List<Chan
   }
 
   changes
+}
+
+// Puts the caps in round figures, given changes that satisfy the playbook and fit the stance. The
+// result does both too, so a cap passes over a figure that wouldn't.
+pub fn rounded(
+  changes: [Change],
+  round_to: RoundTo,
+  playbook: Playbook,
+  deal: Deal,
+  stance: Stance,
+) -> List<Change> {
+  basis = basis_of(playbook, deal)
+  tries = Map.of(changes, change => (change.topic, terms_to_try(change, round_to, stance, basis)))
+
+  // One cap may protect another, so the search picks them together. It starts from each one's first
+  // try, and moves as few as it can.
+  var by_topic = Map<Text, Menu>()
+  for topic, _ in playbook.rules {
+    number = by_topic.size
+    by_topic[topic] = if tries.get(topic) is some(terms) {
+      Menu { number, present: :stated(terms[0]), offers: terms[1..] }
+    } else {
+      Menu { number, present: deal.effective(topic), offers: [] }
+    }
+  }
+
+  menus = Menus { by_topic, drawbacks: Map(), basis }
+  chosen = menus.cheapest(playbook) else panic("the changes would do as they were offered")
+  changes.map(change => {
+    option = chosen[menus.by_topic[change.topic].number]
+    Change { topic: change.topic, term: tries[change.topic][option] }
+  })
+}
+
+// Lists the round figures that fit the stance, nearest first, and then the term as it was offered.
+fn terms_to_try(change: Change, round_to: RoundTo, stance: Stance, basis: Basis) -> List<Term> {
+  :cap(cap) = change.term else return [change.term]
+  figures = cap.round_figures(round_to, basis.annual_fees).map(money => Term.cap(:amount(money)))
+  figures.filter(term => not stance.rules_out(Change { topic: change.topic, term }, basis))
+    + [change.term]
 }
 
 // For the search, option 0 is the present term, and the offers follow it.
@@ -91,6 +118,20 @@ fn Menus.new(playbook: Playbook, deal: Deal, stance: Stance) -> Menus {
   }
 
   Menus { by_topic, drawbacks, basis }
+}
+
+// Returns an option from each menu, so that every rule is satisfied and there's no clash.
+fn Menus.cheapest(self, playbook: Playbook) -> List<Size>? {
+  var demands = playbook.rules.map((topic, rule) => @ways(topic, rule, rule.fallbacks.size))
+  for combination in playbook.never_together {
+    // It's enough for one of the topics to do better than its concession.
+    demands.push(combination.flat_map(concession => {
+      rule = playbook.rules[concession.topic]
+      @ways(concession.topic, rule, rule.conceded_from(concession.at, @basis))
+    }))
+  }
+
+  search.cheapest(@by_topic.map((_, menu) => 1 + menu.offers.size), demands, drawbacks: @drawbacks)
 }
 
 // Lists the ways to reach the preferred position, or one of the first `fallback_count` fallbacks.

@@ -60,12 +60,18 @@ pub type Counterproposal = reviews.Counterproposal
 pub type Review = reviews.Review
 
 // Says whether to sign the deal, negotiate or refer it to counsel, and what to propose instead.
-// What's proposed fits the other side's stance.
-pub fn review(playbook: Playbook, deal: Deal, stance: Stance = Stance.free()) -> Review {
+// What's proposed fits the other side's stance. With `round_to`, its caps are multiples of that,
+// where the playbook and the stance allow it.
+pub fn review(
+  playbook: Playbook,
+  deal: Deal,
+  stance: Stance = Stance.free(),
+  round_to: RoundTo? = none,
+) -> Review {
   // So all that's proved of a review holds for the library's users.
-  claim identical(result, reviews.review(playbook, deal, stance))
+  claim identical(result, reviews.review(playbook, deal, stance, round_to))
 
-  reviews.review(playbook, deal, stance)
+  reviews.review(playbook, deal, stance, round_to)
 }
 
 // These read and write the JSON that README.md describes.

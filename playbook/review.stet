@@ -1,6 +1,7 @@
 // The verdict on a deal, and the counterproposal that goes with it.
 
 import ./assessment { Assessment, assess, basis_of, reason_not_to_judge, uncovered_topics }
+import ./caps { RoundTo }
 import ./counter
 import ./deals { Change, Deal }
 import ./positions { Playbook }
@@ -23,7 +24,12 @@ pub data Review {
   if_they_moved: List<Change> = [],   // in a deadlock, the changes that would satisfy the playbook
 }
 
-pub fn review(playbook: Playbook, deal: Deal, stance: Stance = Stance.free()) -> Review {
+pub fn review(
+  playbook: Playbook,
+  deal: Deal,
+  stance: Stance = Stance.free(),
+  round_to: RoundTo? = none,
+) -> Review {
   claim (result.verdict is :sign) == can_be_signed(playbook, deal)
   claim if result.counterproposal is some(offered) and offered.is_complete() {
     can_be_signed(playbook, deal.amended(offered.changes))
@@ -87,9 +93,17 @@ pub fn review(playbook: Playbook, deal: Deal, stance: Stance = Stance.free()) ->
     return Review { verdict: :refer, assessment, counterproposal: none }
   }
 
-  changes = counter.nearest_changes(playbook, deal, stance) else {
+  exact = counter.nearest_changes(playbook, deal, stance) else {
     assessment.referrals.push(:no_counterproposal)
     return Review { verdict: :refer, assessment, counterproposal: none }
+  }
+
+  // Counsel gets a deadlock's changes in their exact figures.
+  stuck = stance.topics_against(exact, basis_of(playbook, deal))
+  changes = if stuck.is_empty() and round_to is some(step) {
+    counter.rounded(exact, step, playbook, deal, stance)
+  } else {
+    exact
   }
 
   proposal = Counterproposal { changes, left_open: uncovered_topics(playbook, deal) }
@@ -99,7 +113,6 @@ pub fn review(playbook: Playbook, deal: Deal, stance: Stance = Stance.free()) ->
     panic("a complete counterproposal failed its own review")
   }
 
-  stuck = stance.topics_against(changes, basis_of(playbook, deal))
   if not stuck.is_empty() {
     for topic in stuck { assessment.referrals.push(:would_have_to_move(topic)) }
     return Review { verdict: :refer, assessment, counterproposal: none, if_they_moved: changes }

@@ -46,7 +46,7 @@ pub fn Stance.new(by_topic: Map<Text, Leeway>, playbook: Playbook, deal: Deal) -
   Stance { by_topic }
 }
 
-fn Stance.rules_out(self, change: Change, basis: Basis) -> Bool {
+pub fn Stance.rules_out(self, change: Change, basis: Basis) -> Bool {
   @by_topic.get(change.topic) is some(leeway) and not leeway.permits(change.term, basis)
 }
 
