@@ -3,27 +3,28 @@
 import cli
 import io
 import json
-import playbook { Deal, Playbook, Stance, Verdict }
+import playbook { Deal, Playbook, RoundTo, Stance, Verdict }
 import system
 import ./report
 
 // Checks a proposed contract against a client's playbook. Exits with 0 to sign, 1 to negotiate, 3
 // to refer to counsel, and 2 for an error.
 type Command =
-  | review(Files)  // print the verdict, its reasons and the counterproposal
+  | review(Inputs)  // print the verdict, its reasons and the counterproposal
   // print the deal with the counterproposal added, and exit with 0 if it can be signed
-  | counter(Files)
+  | counter(Inputs)
 
-data Files {
+data Inputs {
   playbook: cli.File,
   deal: cli.FileOrDash,
-  stance: cli.File?,  // what the other side will agree to
+  stance: cli.File?,   // what the other side will agree to
+  round_to: RoundTo?,  // ask for caps in multiples of N
 }
 
 Command is cli.Cli
 
-Files is cli.Cli {
-  playbook as "PLAYBOOK", deal as "DEAL", stance as "--stance FILE"
+Inputs is cli.Cli {
+  playbook as "PLAYBOOK", deal as "DEAL", stance as "--stance FILE", round_to as "--round-to N"
 }
 
 type Failure { message: Text }
@@ -44,14 +45,14 @@ fn explain(error: json.Error) -> Text {
   json.Error { ..error, path }.public_message()
 }
 
-fn load(files: Files) -> (Playbook, Deal, Stance) {
-  book_json = io.read(files.playbook.path()) catch e { fail Failure { message: "{e}" } }
+fn load(inputs: Inputs) -> (Playbook, Deal, Stance) {
+  book_json = io.read(inputs.playbook.path()) catch e { fail Failure { message: "{e}" } }
   book = playbook.read_playbook(book_json) catch e {
     reason = if e is json.Error(error) { explain(error) } else { "{e}" }
     fail Failure { message: "in the playbook: {reason}" }
   }
 
-  deal_json = io.reader_or_stdin(files.deal.path()).read_all() catch e {
+  deal_json = io.reader_or_stdin(inputs.deal.path()).read_all() catch e {
     fail Failure { message: "{e}" }
   }
 
@@ -60,7 +61,7 @@ fn load(files: Files) -> (Playbook, Deal, Stance) {
     fail Failure { message: "in the deal: {reason}" }
   }
 
-  stance_file = files.stance else return (book, deal, Stance.free())
+  stance_file = inputs.stance else return (book, deal, Stance.free())
   stance_json = io.read(stance_file.path()) catch e { fail Failure { message: "{e}" } }
   stance = playbook.read_stance(stance_json, book, deal) catch e {
     reason = if e is json.Error(error) { explain(error) } else { "{e}" }
@@ -74,16 +75,16 @@ fn print(text: Str) {
   io.write_stdout(text) catch e { fail Failure { message: "the output is incomplete: {e}" } }
 }
 
-fn print_review(files: Files) -> u8 {
-  (book, deal, stance) = load(files)
-  review = playbook.review(book, deal, stance)
+fn print_review(inputs: Inputs) -> u8 {
+  (book, deal, stance) = load(inputs)
+  review = playbook.review(book, deal, stance, inputs.round_to)
   print(report.write(book, deal, stance, review))
   exit_code(review.verdict)
 }
 
-fn print_counter(files: Files) -> u8 {
-  (book, deal, stance) = load(files)
-  review = playbook.review(book, deal, stance)
+fn print_counter(inputs: Inputs) -> u8 {
+  (book, deal, stance) = load(inputs)
+  review = playbook.review(book, deal, stance, inputs.round_to)
   if review.counterproposal is none and review.verdict is :refer {
     return io.report(
       exit_code(:refer),
@@ -115,8 +116,8 @@ fn print_counter(files: Files) -> u8 {
 
 fn run(command: Command) -> u8 {
   match command {
-    :review(files) => print_review(files)
-    :counter(files) => print_counter(files)
+    :review(inputs) => print_review(inputs)
+    :counter(inputs) => print_counter(inputs)
   }
 }
 
