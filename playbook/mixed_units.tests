@@ -5,7 +5,7 @@
 import json
 import random { Rng }
 import ./assessment { Referral, Standing }
-import ./caps { Cap }
+import ./caps { Amount, Cap, Money, RoundTo }
 import ./deals { Change, Deal, Document, Effective, Kind, Term }
 import ./files { read_deal, write_deal }
 import ./limits { Basis, CapRange, Limits, PeriodRange }
@@ -57,13 +57,13 @@ const long_periods: List<Period> = [
   :months(2),
 ]
 
-// Makes random playbooks and deals, in which both periods take these figures.
-type Maker { rng: Rng, periods: List<Period> }
+// Makes random playbooks and deals, in which each topic that isn't a cap takes these periods.
+type Maker { rng: Rng, periods: List<Period>, cap_topics: List<Text> = ["cap"] }
 
 fn Maker.one_in(edit self, count: Int) -> Bool { @rng.below(count) == 0 }
 
 fn Maker.limits(edit self, topic: Str) -> Limits {
-  count = if topic == "cap" { all_caps.size } else { @periods.size }
+  count = if @cap_topics.has(topic) { all_caps.size } else { @periods.size }
   (a, b) = (@rng.below(count), @rng.below(count))
   (low, high): (Int?, Int?) = match @rng.below(3) {
     0 => (a, none)
@@ -72,7 +72,7 @@ fn Maker.limits(edit self, topic: Str) -> Limits {
   }
 
   var limits = Limits { absent: true }
-  if topic == "cap" {
+  if @cap_topics.has(topic) {
     limits.cap = CapRange {
       at_least: low.map(at => all_caps[at]),
       at_most: high.map(at => all_caps[at]),
@@ -161,7 +161,7 @@ fn Maker.term(edit self, topic: Str) -> Term {
   match @rng.below(12) {
     0 => :struck
     1 => :choice("mutual")
-    else => if topic == "cap" {
+    else => if @cap_topics.has(topic) {
       :cap(all_caps[@rng.below(all_caps.size)])
     } else {
       :period(@periods[@rng.below(@periods.size)])
@@ -486,6 +486,66 @@ fn Model.check(self, deal: Deal) -> Verdict {
   found.verdict
 }
 
+// The multiples that are less than a step from a cap, nearest first, and the higher in a tie.
+fn Model.multiples_near(self, term: Term, round_to: RoundTo) -> List<Term> {
+  step = @measures.gap(:cap(:amount(0)), :cap(:amount(Amount.units(100 * round_to))))
+    else panic("they're caps")
+  List<Term>
+    .filled_by(40, count => :cap(:amount(Amount.units(100 * round_to * count))))
+    .reversed()
+    .filter(multiple => @measures.gap(term, multiple) is some(gap) and gap < step)
+    .sorted_by(multiple => @measures.gap(term, multiple) else panic("they're caps"))
+}
+
+// Lists every way to round these changes, with how many give up their first try, and how many tries
+// are given up in all.
+fn Model.roundings(self, changes: [Change], round_to: RoundTo) -> Map<List<Change>, (Int, Int)> {
+  [change, ..] = changes else return Map.of_pairs([(List<Change>(), (0, 0))])
+  var tries =
+    @multiples_near(change.term, round_to).filter(term => @may_become(change.topic, :stated(term)))
+  _ = tries.push_unique(change.term)
+
+  var ways = Map<List<Change>, (Int, Int)>()
+  for rest, cost in @roundings(changes[1..], round_to) {
+    for at, term in tries {
+      first: List<Change> = [Change { topic: change.topic, term }]
+      ways[first + rest] = (cost.0 + min(at, 1), cost.1 + at)
+    }
+  }
+
+  ways
+}
+
+// Returns what became of each cap, once the rounded review has been checked against the exact one.
+fn Model.check_rounding(self, deal: Deal, round_to: RoundTo) -> List<Text> {
+  playbook = Playbook.new(@draft)
+  stance = Stance.new(@stance, playbook, deal)
+  (exact, found) = (review(playbook, deal, stance), review(playbook, deal, stance, round_to))
+  expect found.verdict == exact.verdict and found.assessment == exact.assessment
+  expect found.if_they_moved == exact.if_they_moved
+  expect found.counterproposal?.left_open == exact.counterproposal?.left_open
+  offered = exact.counterproposal?.changes else return []
+  asked = found.counterproposal?.changes else panic("it leaves the same topics open")
+
+  var ways = @roundings(offered, round_to)
+  ways.retain((changes, _) => @accepts(terms_in_force(deal.amended(changes))))
+  expect ways.has(asked) and ways.values().min() == ways[asked]
+
+  var outcomes = List<Text>()
+  for at, change in asked {
+    expect in_force(deal, change.topic) != :stated(change.term)
+    multiples = @multiples_near(offered[at].term, round_to)
+    if multiples.is_empty() { continue }
+    outcomes.push(match multiples.find(change.term) {
+      some(0) => "nearest"
+      some(_) => "other side"
+      none => "as offered"
+    })
+  }
+
+  outcomes
+}
+
 test "reviews agree with the model where units differ" {
   holidays = each(0..3)
   periods = each(short_periods, long_periods)
@@ -577,4 +637,25 @@ test "reviews agree with the model where the other side has a stance" {
   }
 
   expect deadlocks >= 50 and ways_round >= 25
+}
+
+test "rounded counterproposals agree with the model" {
+  round_to = each(1, 2, 3, 5, 6, 10)
+  fees: Money = each(100, 90)
+  measures = Measures.new(fees, 0)
+
+  var outcomes = Map<Text, Int>()
+  for seed in 0..500 {
+    var maker = Maker { rng: random.new(u64(11 * seed + round_to)), periods: short_periods }
+    maker.cap_topics = if seed % 3 == 0 { ["cap", "cure"] } else { ruled_topics }
+    draft = if seed % 4 == 0 { maker.overlapping_draft(0) } else { maker.draft(0) }
+    deal = Deal { ..maker.deal(), annual_fees: fees }
+    for stance in [Map(), maker.stance()] {
+      for outcome in Model { draft, measures, stance }.check_rounding(deal, round_to) {
+        outcomes.increment(outcome)
+      }
+    }
+  }
+
+  expect outcomes.size == 3 and outcomes.all((_, count) => count >= 10)
 }
