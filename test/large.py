@@ -2,6 +2,7 @@
 # Runs large and tangled playbooks through the built program, $PROGRAM. Within the time limit, each
 # has to get a counterproposal that can be signed, or be referred if its rules conflict. The others are
 # then reviewed with stances on half of their topics, and get a way round each or a deadlock.
+# Playbooks of caps are countered in round figures too.
 import json, os, random, subprocess, time
 
 rng = random.Random(1)
@@ -51,8 +52,7 @@ def check_stances(deal, topics):
         assert ("If they moved:" in reviewed.stdout) == (exit_code == 3)
 
 
-def check(topic_count, document_count, protection_count, combination_count, has_conflict=False):
-    topics = [f"topic {n}" for n in range(topic_count)]
+def tangle(topics, protection_count, combination_count, at_least):
     rules = {
         topic: {
             "preferred": at_least(3),
@@ -66,6 +66,12 @@ def check(topic_count, document_count, protection_count, combination_count, has_
     combinations = [
         {topic: rng.choice("12") for topic in rng.sample(topics, 2)} for _ in range(combination_count)
     ]
+    return rules, combinations
+
+
+def check(topic_count, document_count, protection_count, combination_count, has_conflict=False):
+    topics = [f"topic {n}" for n in range(topic_count)]
+    rules, combinations = tangle(topics, protection_count, combination_count, at_least)
     if has_conflict:
         rules.update(conflicting_rules)
     with open("playbook.json", "w") as file:
@@ -96,6 +102,29 @@ def check(topic_count, document_count, protection_count, combination_count, has_
     check_stances(json.dumps(deal), topics)
 
 
+# A month of fees is 100,000. Of its multiples, some are nearest to a figure that's too low.
+def check_rounding(topic_count, protection_count, combination_count):
+    topics = [f"topic {n}" for n in range(topic_count)]
+    rules, combinations = tangle(
+        topics, protection_count, combination_count, lambda n: {"cap": {"at_least": {"months_of_fees": n}}}
+    )
+    with open("playbook.json", "w") as file:
+        json.dump({"currency": "USD", "rules": rules, "never_together": combinations}, file)
+
+    terms = {topic: {"cap": {"amount": rng.choice([10, 100_000, 200_000])}} for topic in topics}
+    documents = [{"name": "0", "kind": "main_agreement", "terms": terms}]
+    deal = json.dumps({"currency": "USD", "annual_fees": annual_fees, "precedence": [["0"]], "documents": documents})
+    exact = json.loads(run("counter", deal).stdout)["documents"][0]["terms"]
+    for round_to in (7, 140_000, 1_000_000_000):
+        started = time.time()
+        proposed = run("counter", deal, "--round-to", str(round_to))
+        print(f"{topic_count} caps, rounded to {round_to}: {time.time() - started:.2f} s")
+        assert proposed.returncode == 0 and run("review", proposed.stdout).returncode == 0
+        rounded = json.loads(proposed.stdout)["documents"][0]["terms"]
+        assert list(rounded) == list(exact)
+        assert all(term["cap"]["amount"] % round_to == 0 for term in rounded.values())
+
+
 check(topic_count=60, document_count=3, protection_count=120, combination_count=30)
 check(topic_count=100, document_count=3, protection_count=200, combination_count=50)
 check(topic_count=5000, document_count=20, protection_count=500, combination_count=200)
@@ -103,3 +132,6 @@ check(topic_count=5000, document_count=20, protection_count=500, combination_cou
 # With this draw, the conflict is at the edge of the tangle, where a search comes to it last.
 rng.seed(0)
 check(topic_count=60, document_count=3, protection_count=120, combination_count=30, has_conflict=True)
+
+check_rounding(topic_count=60, protection_count=120, combination_count=30)
+check_rounding(topic_count=5000, protection_count=500, combination_count=200)
