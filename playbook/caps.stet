@@ -135,9 +135,26 @@ pub fn Cap.price(self, annual_fees: Money) -> Price? {
 // Caps can be rounded to a multiple of this many whole units of their currency.
 pub type RoundTo = Int where 1 <= it <= 1_000_000_000
 
+// The amount is a multiple of `round_to`, and no other multiple lies between it and the cap.
+pub spec fn is_round_figure(money: Money, cap: Cap, round_to: RoundTo, annual_fees: Money) -> Bool {
+  step = round_to * 100 * parts_per_cent
+  not has_no_limit(cap)
+    and money.units % (round_to * 100) == 0
+    and -step < money.units * parts_per_cent - cap.worth(annual_fees) < step
+}
+
 // Lists the multiples on either side of the cap's worth, nearest first, or just the one that it's
 // equal to. Halfway goes up. The list stops short of one that's too large for an amount.
 pub fn Cap.round_figures(self, round_to: RoundTo, annual_fees: Money) -> List<Money> {
+  spec half_step = round_to * 50 * parts_per_cent
+  spec last_multiple = Int.max_value() - Int.max_value() % (round_to * 100)
+  claim every money in result { is_round_figure(money, self, round_to, annual_fees) }
+  claim if result.first() is some(money) {
+    -half_step < money.units * parts_per_cent - @worth(annual_fees) <= half_step
+  }
+
+  claim result.is_empty() == (@worth(annual_fees) >= last_multiple * parts_per_cent + half_step)
+
   worth = @worth(annual_fees)
   if worth == unlimited_worth { return [] }
 

@@ -6,6 +6,7 @@ import ./deals { Change, Deal, Effective, Term }
 import ./limits { Basis, Limits }
 import ./options
 import ./positions { Playbook, Rule }
+import ./promises { fits, is_rounding_of }
 import ./search { Demand, Drawbacks, Need, Way }
 import ./stances { Stance }
 
@@ -47,26 +48,31 @@ pub fn rounded(
   deal: Deal,
   stance: Stance,
 ) -> List<Change> {
+  claim result.size == changes.size and every at, change in result {
+    is_rounding_of(change, changes[at], round_to, deal.annual_fees)
+      and (change == changes[at] or fits(change, stance, playbook, deal))
+  }
+
   basis = basis_of(playbook, deal)
-  tries = Map.of(changes, change => (change.topic, terms_to_try(change, round_to, stance, basis)))
+  var menus = Menus { by_topic: Map(), drawbacks: Map(), basis }
+  for topic, _ in playbook.rules {
+    number = menus.by_topic.size
+    menus.by_topic[topic] = Menu { number, present: deal.effective(topic), offers: [] }
+  }
 
   // One cap may protect another, so the search picks them together. It starts from each one's first
   // try, and moves as few as it can.
-  var by_topic = Map<Text, Menu>()
-  for topic, _ in playbook.rules {
-    number = by_topic.size
-    by_topic[topic] = if tries.get(topic) is some(terms) {
-      Menu { number, present: :stated(terms[0]), offers: terms[1..] }
-    } else {
-      Menu { number, present: deal.effective(topic), offers: [] }
-    }
+  for change in changes {
+    tries = terms_to_try(change, round_to, stance, basis)
+    edit menu = menus.by_topic[change.topic]
+    menu.present = :stated(tries[0])
+    menu.offers = tries[1..]
   }
 
-  menus = Menus { by_topic, drawbacks: Map(), basis }
   chosen = menus.cheapest(playbook) else panic("the changes would do as they were offered")
   changes.map(change => {
     option = chosen[menus.by_topic[change.topic].number]
-    Change { topic: change.topic, term: tries[change.topic][option] }
+    Change { topic: change.topic, term: terms_to_try(change, round_to, stance, basis)[option] }
   })
 }
 

@@ -3,7 +3,7 @@
 import ./caps { Cap, Money }
 import ./limits { CapRange }
 import ./positions { Draft, Fallback }
-import ./review { Review, review }
+import ./review { Review, rounded_review }
 import ./samples { at_least_days, days, deal_of, document }
 import ./stances { Leeway }
 
@@ -39,7 +39,7 @@ fn in_thousands(draft: Draft, theirs: [(Text, Leeway)] = [], terms: [(Text, Term
     [document("Order", terms)],
     [document("Main", draft.rules.map((topic, _) => (topic, amount(1))))],
   ])
-  review(playbook, deal, Stance.new(Map.of(theirs, pair => pair), playbook, deal), round_to: 1000)
+  rounded_review(playbook, deal, Stance.new(Map.of(theirs, pair => pair), playbook, deal), 1000)
 }
 
 fn Review.terms(self) -> List<Term> {

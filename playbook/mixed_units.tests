@@ -12,7 +12,7 @@ import ./limits { Basis, CapRange, Limits, PeriodRange }
 import ./measures { Measures, known_periods }
 import ./periods { Period }
 import ./positions { Combination, Draft, Fallback, Playbook, Rule }
-import ./review { Verdict, review }
+import ./review { Verdict, review, rounded_review }
 import ./stances { Leeway, Stance }
 
 // Deals also mention "audit", which has no rule, and "address", which is ignored.
@@ -520,7 +520,8 @@ fn Model.roundings(self, changes: [Change], round_to: RoundTo) -> Map<List<Chang
 fn Model.check_rounding(self, deal: Deal, round_to: RoundTo) -> List<Text> {
   playbook = Playbook.new(@draft)
   stance = Stance.new(@stance, playbook, deal)
-  (exact, found) = (review(playbook, deal, stance), review(playbook, deal, stance, round_to))
+  exact = review(playbook, deal, stance)
+  found = rounded_review(playbook, deal, stance, round_to)
   expect found.verdict == exact.verdict and found.assessment == exact.assessment
   expect found.if_they_moved == exact.if_they_moved
   expect found.counterproposal?.left_open == exact.counterproposal?.left_open

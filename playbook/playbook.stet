@@ -69,9 +69,14 @@ pub fn review(
   round_to: RoundTo? = none,
 ) -> Review {
   // So all that's proved of a review holds for the library's users.
-  claim identical(result, reviews.review(playbook, deal, stance, round_to))
+  claim if round_to is some(multiple) {
+    identical(result, reviews.rounded_review(playbook, deal, stance, multiple))
+  } else {
+    identical(result, reviews.review(playbook, deal, stance))
+  }
 
-  reviews.review(playbook, deal, stance, round_to)
+  step = round_to else return reviews.review(playbook, deal, stance)
+  reviews.rounded_review(playbook, deal, stance, step)
 }
 
 // These read and write the JSON that README.md describes.

@@ -1,7 +1,7 @@
 // What it means for a deal to be acceptable. Only claims use this, and it's kept apart from the
 // code that it judges.
 
-import ./caps { Cap }
+import ./caps { Cap, Money, RoundTo, is_round_figure }
 import ./deals { Change, Deal }
 import ./limits { Basis, CapRange, Limits, PeriodRange }
 import ./positions { Concession, Fallback, Playbook, Rule }
@@ -165,4 +165,18 @@ pub spec fn fits(change: Change, stance: Stance, playbook: Playbook, deal: Deal)
     some(:firm) => false
     some(:within(limits)) => limits.allow(:stated(change.term), agreed_basis(playbook, deal))
   }
+}
+
+// The change is as it was offered, or has a round figure in place of its cap.
+pub spec fn is_rounding_of(
+  change: Change,
+  offered: Change,
+  round_to: RoundTo,
+  fees: Money,
+) -> Bool {
+  change.topic == offered.topic
+    and (change.term == offered.term
+      or (offered.term is :cap(cap)
+        and change.term is :cap(:amount(money))
+        and is_round_figure(money, cap, round_to, fees)))
 }

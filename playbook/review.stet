@@ -5,7 +5,9 @@ import ./caps { RoundTo }
 import ./counter
 import ./deals { Change, Deal }
 import ./positions { Playbook }
-import ./promises { can_be_judged, can_be_signed, covers, fits, is_covered, needs_counsel }
+import ./promises {
+  can_be_judged, can_be_signed, covers, fits, is_covered, is_rounding_of, needs_counsel,
+}
 import ./stances { Stance }
 
 pub type Verdict = sign | negotiate | refer
@@ -24,12 +26,7 @@ pub data Review {
   if_they_moved: List<Change> = [],   // in a deadlock, the changes that would satisfy the playbook
 }
 
-pub fn review(
-  playbook: Playbook,
-  deal: Deal,
-  stance: Stance = Stance.free(),
-  round_to: RoundTo? = none,
-) -> Review {
+pub fn review(playbook: Playbook, deal: Deal, stance: Stance = Stance.free()) -> Review {
   claim (result.verdict is :sign) == can_be_signed(playbook, deal)
   claim if result.counterproposal is some(offered) and offered.is_complete() {
     can_be_signed(playbook, deal.amended(offered.changes))
@@ -93,26 +90,15 @@ pub fn review(
     return Review { verdict: :refer, assessment, counterproposal: none }
   }
 
-  exact = counter.nearest_changes(playbook, deal, stance) else {
+  changes = counter.nearest_changes(playbook, deal, stance) else {
     assessment.referrals.push(:no_counterproposal)
     return Review { verdict: :refer, assessment, counterproposal: none }
   }
 
-  // Counsel gets a deadlock's changes in their exact figures.
-  stuck = stance.topics_against(exact, basis_of(playbook, deal))
-  changes = if stuck.is_empty() and round_to is some(step) {
-    counter.rounded(exact, step, playbook, deal, stance)
-  } else {
-    exact
-  }
-
   proposal = Counterproposal { changes, left_open: uncovered_topics(playbook, deal) }
+  proposal.verify(playbook, deal)
 
-  // The search has its own picture of the playbook, so its answer is never taken on trust.
-  if proposal.is_complete() and not assess(playbook, deal.amended(changes)).passes() {
-    panic("a complete counterproposal failed its own review")
-  }
-
+  stuck = stance.topics_against(changes, basis_of(playbook, deal))
   if not stuck.is_empty() {
     for topic in stuck { assessment.referrals.push(:would_have_to_move(topic)) }
     return Review { verdict: :refer, assessment, counterproposal: none, if_they_moved: changes }
@@ -122,5 +108,46 @@ pub fn review(
     verdict: if assessment.referrals.is_empty() { :negotiate } else { :refer },
     assessment,
     counterproposal: if changes.is_empty() { none } else { proposal },
+  }
+}
+
+// Reviews the deal as usual, and then puts the counterproposal's caps in round figures.
+pub fn rounded_review(playbook: Playbook, deal: Deal, stance: Stance, round_to: RoundTo) -> Review {
+  // Nothing differs but the figures of those caps.
+  spec exact = review(playbook, deal, stance)
+  claim identical(result, Review { ..exact, counterproposal: result.counterproposal })
+  claim (result.counterproposal is none) == (exact.counterproposal is none)
+  claim if result.counterproposal is some(asked) and exact.counterproposal is some(offered) {
+    asked.left_open == offered.left_open
+      and asked.changes.size == offered.changes.size
+      and every at, change in asked.changes {
+        is_rounding_of(change, offered.changes[at], round_to, deal.annual_fees)
+      }
+  }
+
+  // I never ask for a figure that I wouldn't sign, or that the other side has ruled out.
+  claim if result.counterproposal is some(asked) and asked.is_complete() {
+    can_be_signed(playbook, deal.amended(asked.changes))
+  }
+
+  claim if result.counterproposal is some(asked) {
+    every change in asked.changes { fits(change, stance, playbook, deal) }
+  }
+
+  var found = review(playbook, deal, stance)
+  if edit found.counterproposal is some(proposal) {
+    proposal.changes = counter.rounded(proposal.changes, round_to, playbook, deal, stance)
+    proposal.verify(playbook, deal)
+  }
+
+  found
+}
+
+// The search has its own picture of the playbook, so its answer is never taken on trust.
+fn Counterproposal.verify(self, playbook: Playbook, deal: Deal) {
+  claim if @is_complete() { can_be_signed(playbook, deal.amended(@changes)) }
+
+  if @is_complete() and not assess(playbook, deal.amended(@changes)).passes() {
+    panic("a complete counterproposal failed its own review")
   }
 }
