@@ -48,6 +48,18 @@ If there are counterproposals but none fits, that's a *deadlock*, and the deal i
 
 It would end with those same three changes, under "If they moved:".
 
+### Round figures
+With `--round-to N`, both commands ask for each cap as a plain amount: the multiple of N that's nearest to its exact worth at the deal's fees. Halfway goes up. N is a whole number from 1 to 1,000,000,000. So with `--round-to 1000`, "24 months of fees (USD 246,913.56)" becomes:
+
+    Counterproposal:
+      liability_cap: USD 247,000.00
+
+The counterproposal is chosen as usual, and only then rounded. Nothing else is, not even the changes under "If they moved:". A cap stays as it's offered if it comes to unlimited, or if its round figure is too large for an amount.
+
+**A cap is never rounded to a figure that your playbook or their stance refuses.** If the nearest multiple won't do, it takes the one on its other side, and if neither will, it stays as it's offered. In the second round above, 900,000 wouldn't protect the liability cap, so this asks for `data_breach_cap: USD 1,200,000.00`:
+
+    tmp/main review examples/playbook.json examples/deal.json --stance examples/stance.json --round-to 300000
+
 ## The files
 All three are JSON, and examples/ has one of each. A misspelled field is an error. An error inside a term, a rule or a stance's entry names its topic. A file that isn't JSON at all has no topics, so a syntax error gives its position instead.
 
@@ -91,6 +103,8 @@ Copy playbook/ into a Stet project, and add `folder playbook restricted` to its 
 
 To counter within a stance, get one from `playbook.read_stance(source, book, deal)` or `Stance.new`, and call `playbook.review(book, deal, stance)`. In a deadlock, the review's `if_they_moved` has the changes.
 
+For round figures, call `playbook.review(book, deal, round_to: 1000)`, with or without a stance. If the number comes from a user, `playbook.RoundTo.of(number)` is none when it's out of range.
+
 To try it, make a project with `stet new DIR tool empty`, and copy playbook/ and examples/ into it. The program below reads two files, which package.stet has to allow, so replace that file's `limits` block with:
 
 ```text
@@ -128,20 +142,22 @@ fn main() {
 - A period that's allowed is within its limits whichever day the notice is given, and wherever up to `max_holidays` holidays fall in it. The calendar behind this proof is playbook/calendar.stet, which gives every day 24 hours, and ends a period at the time of day that it began. Periods on one scale, such as weeks and days, compare exactly. That periods on different scales aren't refused needlessly is only tested.
 - If a deal with no fees is signed, then any position or protection that allows a cap of 0.00 would allow it whatever the fees were.
 - A deal that's in another currency, or lacks the fees that a cap figure needs, is referred with nothing judged and no counterproposal. A deal is also referred if it has a dispute on a topic that isn't ignored, a term with no rule, or a term beyond a red line. Any other deal is referred only when no counterproposal was found, or none that fits the stance. A counterproposal leaves open exactly the terms that have no rule and aren't ignored.
-- A counterproposal, complete or partial, changes no firm topic, and changes a topic that has the other side's limits only to a term that they allow. A deal is signed with a stance exactly when it's signed without one, and has the same standings and clashes.
+- A counterproposal, complete or partial, rounded or not, changes no firm topic, and changes a topic that has the other side's limits only to a term that they allow. A deal is signed with a stance exactly when it's signed without one, and has the same standings and clashes.
 - A review that says what would do if they moved is a referral with no counterproposal, and at least one of those changes goes against the stance. That there was no way round is only tested.
+- Rounding changes nothing in a review but the caps that its counterproposal asks for, so the verdict and the topics stay the same. Each cap stays as it was offered, or becomes a multiple of N that's less than N from its exact worth. Which of those it takes is only tested.
 - A playbook keeps the currency, rules, holidays and ignored topics that it was given, and each name in `never_together` stands for the fallback of that name.
 - Turning a deal file's fields into a deal, or a deal into those fields, keeps its currency, fees, documents and order of precedence, with equal documents still equal. These last two proofs stop short of the JSON text, and don't say which files are refused.
 
-**Checked on every call:** a complete counterproposal passes the same review, and a verdict to negotiate comes with one. The changes under "If they moved" pass too, if every term has a rule or is ignored. If that failed, the library would panic and not return it. The search that finds the counterproposal isn't proved.
+**Checked on every call:** a complete counterproposal passes the same review, before and after rounding, and a verdict to negotiate comes with one. The changes under "If they moved" pass too, if every term has a rule or is ignored. If that failed, the library would panic and not return it. The search that finds the counterproposal isn't proved.
 
 **Only tested:**
 - That a counterproposal is found if there is one, that it's the nearest, and that a partial one mends all but the topics that it leaves open. Two slow models try the alternatives on 5,900 random playbooks. In 4,900 of those, the figures mix hours, days, business days and months, with up to 2 holidays, and caps mix amounts and shares of fees.
 - With a stance: that a counterproposal is found if one fits, that it's the one without a stance if that fits, and otherwise the nearest, and that a deadlock names the fewest topics. One of those models checks 4,000 reviews with random stances.
+- With `--round-to`: that each cap takes its nearest multiple if they all can, that otherwise as few as possible give way, and that a partial counterproposal still mends what it did. The same model tries every way to round 12,000 random reviews.
 - That limits which cover others allow every term that the others do.
 - That 60 linked topics get their verdict promptly, even where rules conflict or protections pull both ways, and with a stance on 30 of them.
 - The reasons that come with a verdict: each term's standing and sources, the protections that it lacks, and which clashes and referrals are listed.
 - Reading and writing JSON, which playbooks, deals and stances are refused, and that an error names its topic.
 - The command, with its report and exit codes, and the steps above for using the library.
 
-**Speed.** 5,000 topics in 20 documents take about half a second. Finding the nearest counterproposal is NP-hard, though, and has no time limit, and the verdict waits for it. If no term is a preferred one, 60 topics that are tied together by 120 protections and 30 combinations take under half a second, whether or not some rules conflict. 100 such topics take up to 10 s, 150 take up to a minute, and 300 can take far longer. A stance can add a second search. With one on 30 of those 60 topics, deadlocked or not, a review still took under half a second. Where every term is equally poor, the slowest of 2,800 such reviews took 5 s.
+**Speed.** 5,000 topics in 20 documents take about half a second. Finding the nearest counterproposal is NP-hard, though, and has no time limit, and the verdict waits for it. If no term is a preferred one, 60 topics that are tied together by 120 protections and 30 combinations take under half a second, whether or not some rules conflict. 100 such topics take up to 10 s, 150 take up to a minute, and 300 can take far longer. A stance can add a second search. With one on 30 of those 60 topics, deadlocked or not, a review still took under half a second. Where every term is equally poor, the slowest of 2,800 such reviews took 5 s. Rounding adds a smaller search, which took under 0.2 s on 60 or 100 tangled caps.

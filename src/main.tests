@@ -948,3 +948,11 @@ test "a --round-to that isn't from 1 to a billion is one line that names it" wit
     expect refused.stderr.count("\n") == 1 and refused.stderr.contains("--round-to")
   })
 }
+
+test "a program can ask the library for round figures, with no stance" {
+  rules = playbook.read_playbook(two_years_book)
+  deal = playbook.read_deal(msa_capped_at("50000"))
+  expect playbook.review(rules, deal, round_to: 1000).counterproposal is some(proposal)
+    and proposal.changes[0].term == :cap(:amount(247_000))
+  expect playbook.RoundTo.of(each(0, 1_000_000_001)) is none
+}

@@ -30,6 +30,12 @@ If they moved:
   termination_notice: 30 days
 END
 
+# README.md's round figures.
+code=0
+"$PROGRAM" review "$examples/playbook.json" "$examples/deal.json" --stance "$examples/stance.json" --round-to 300000 > report || code=$?
+test "$code" = 1
+grep -qx '  data_breach_cap: USD 1,200,000.00' report
+
 # A deal that couldn't be written out mustn't pass for one that can be signed.
 if [ -w /dev/full ]; then
   code=0
