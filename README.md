@@ -133,27 +133,47 @@ fn main() {
 ```
 
 ## How sure it is
-**Proved,** for every review that returns:
-- The highest rank that mentions a topic decides it, so an overridden term never satisfies the playbook. If that rank's documents disagree, the deal isn't signed, unless the topic is ignored.
-- The verdict is to sign exactly when the currencies match, the deal has fees or no cap figure needs them, every term is preferred or at a fallback whose protections are all in force, no forbidden combination is present, and every term in force has a rule or is ignored. A term counts as the best position that it reaches. It escapes a combination only if that's the preferred one, or is listed before the named fallback and before any that hides it.
-- If a cap's fallbacks each set only `at_least`, with no protections, then in any order and at any fees, a cap that's no better than the named one counts as that concession, unless it's preferred.
-- Limits allow a cap or a period exactly when it's within both of their ends, a choice when they list it, and a missing or struck term when they say `absent`.
-- Amounts, months of fees, percentages of fees, and the greater or lesser of any of them are valued and compared with no rounding. No figure passes for an unlimited cap.
-- A period that's allowed is within its limits whichever day the notice is given, and wherever up to `max_holidays` holidays fall in it. The calendar behind this proof is playbook/calendar.stet, which gives every day 24 hours, and ends a period at the time of day that it began. Periods on one scale, such as weeks and days, compare exactly. That periods on different scales aren't refused needlessly is only tested.
-- If a deal with no fees is signed, then any position or protection that allows a cap of 0.00 would allow it whatever the fees were.
-- A deal that's in another currency, or lacks the fees that a cap figure needs, is referred with nothing judged and no counterproposal. A deal is also referred if it has a dispute on a topic that isn't ignored, a term with no rule, or a term beyond a red line. Any other deal is referred only when no counterproposal was found, or none that fits the stance. A counterproposal leaves open exactly the terms that have no rule and aren't ignored.
-- A counterproposal, complete or partial, rounded or not, changes no firm topic, and changes a topic that has the other side's limits only to a term that they allow. A deal is signed with a stance exactly when it's signed without one, and has the same standings and clashes.
-- A review that says what would do if they moved is a referral with no counterproposal, and at least one of those changes goes against the stance. That there was no way round is only tested.
-- Rounding changes nothing in a review but the caps that its counterproposal asks for, so the verdict and the topics stay the same. Each cap stays as it was offered, or becomes a multiple of N that's less than N from its exact worth. Which of those it takes is only tested.
-- A playbook keeps the currency, rules, holidays and ignored topics that it was given, and each name in `never_together` stands for the fallback of that name.
-- Turning a deal file's fields into a deal, or a deal into those fields, keeps its currency, fees, documents and order of precedence, with equal documents still equal. These last two proofs stop short of the JSON text, and don't say which files are refused.
+The proofs are about the library's answers, whenever it gives one. They stop short of the JSON text and the printed report.
 
-**Checked on every call:** a complete counterproposal passes the same review, before and after rounding, and a verdict to negotiate comes with one. The changes under "If they moved" pass too, if every term has a rule or is ignored. If that failed, the library would panic and not return it. The search that finds the counterproposal isn't proved.
+**Proved of the verdict:**
+- A topic is decided by the highest-ranked documents that mention it, so an overridden term never satisfies the playbook. If those documents disagree, the deal isn't signed, unless the topic is ignored.
+- A deal is signed exactly when all of these hold:
+  - It's in the playbook's currency, and has fees if the playbook's caps need them.
+  - Each topic with a rule is at its preferred position, or at a fallback whose protections are all in force.
+  - It has no forbidden combination.
+  - Every other topic is ignored or struck.
+- A deal in another currency, or without the fees that the playbook needs, is referred with nothing judged and no counterproposal.
+- A deal is also referred for a dispute or a missing rule on a topic that isn't ignored, and for a term beyond a red line. Any other deal is referred only if the search found no counterproposal, or none that fits the stance.
+- A term escapes a forbidden combination only if it's preferred, or meets a fallback that's listed before the named one and before any that hides it.
+- If a cap's fallbacks each set only `at_least`, with no protections, then a cap at or below the named one never escapes, unless it's preferred. That holds in any order and at any fees. With other fallbacks, a lower cap can escape where a higher one doesn't.
+- If a deal with no fees is signed, the playbook allows a cap of 0.00 only where it would at any fees. A share of fees in the deal's own terms does count as 0.00.
+
+**A topic that ends up struck needs no rule.** It isn't referred or left open, and the report doesn't show it. So if a strike's topic is misspelled, the clause that it was meant to remove still counts, and the deal may be signed.
+
+**Proved of caps, periods and choices:**
+- Limits allow a cap or a period exactly when it's within both of their ends, a choice when they list it, and a missing or struck term when they say `absent`.
+- Amounts, shares of fees, and the greater or lesser of two are compared with no rounding. No figure passes for an unlimited cap.
+- A period that's allowed is within its limits whichever day the notice is given, with up to `max_holidays` holidays in it. This takes every day as 24 hours, and ends a period at the time of day that it began.
+- Hours, days and weeks compare exactly with each other, and so do months and years.
+
+**Proved of a counterproposal:**
+- It leaves open exactly the topics that have no rule and aren't ignored.
+- It changes no firm topic, and asks for nothing outside the other side's limits. That holds whether it's complete or partial, and rounded or not.
+- A stance never decides whether a deal is signed, and changes no term's standing and no clash.
+- "If they moved" comes only in a referral with no counterproposal, and at least one of its changes goes against the stance.
+- Rounding changes only the caps that it asks for, so the verdict and the topics stay the same. Each cap stays as it was offered, or becomes a multiple of N that's less than N from its exact worth.
+
+**Proved of the files,** once their JSON is parsed:
+- A playbook keeps its currency, rules, holidays and ignored topics, and each name in `never_together` means the fallback of that name.
+- Reading or writing a deal keeps its currency, fees, documents and order of precedence, including which documents rank equally.
+
+**Checked on every call:** a complete counterproposal passes the same review, before and after rounding, and a verdict to negotiate comes with one. The changes under "If they moved" pass too, unless a missing rule leaves a topic open. If a check failed, the library would panic and give no answer. The search that finds the counterproposal isn't proved.
 
 **Only tested:**
 - That a counterproposal is found if there is one, that it's the nearest, and that a partial one mends all but the topics that it leaves open. Two slow models try the alternatives on 5,900 random playbooks. In 4,900 of those, the figures mix hours, days, business days and months, with up to 2 holidays, and caps mix amounts and shares of fees.
 - With a stance: that a counterproposal is found if one fits, that it's the one without a stance if that fits, and otherwise the nearest, and that a deadlock names the fewest topics. One of those models checks 4,000 reviews with random stances.
 - With `--round-to`: that each cap takes its nearest multiple if they all can, that otherwise as few as possible give way, and that a partial counterproposal still mends what it did. The same model tries every way to round 12,000 random reviews.
+- That periods in units that don't convert exactly, such as days and months, aren't refused needlessly.
 - That limits which cover others allow every term that the others do.
 - That 60 linked topics get their verdict promptly, even where rules conflict or protections pull both ways, and with a stance on 30 of them.
 - The reasons that come with a verdict: each term's standing and sources, the protections that it lacks, and which clashes and referrals are listed.
