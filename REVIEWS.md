@@ -1,5 +1,47 @@
 # Reviews
 
+## 2027-01-09, second review, at 943b642
+I looked where the review below didn't, mainly at the ranking among counterproposals. I found one small bug, and no deal that's wrongly signed. That review's bug and questions are still open.
+
+### Bug: the playbook's order doesn't decide a tie, and another topic's protection can
+**Input.** Run `review` on this playbook:
+
+    {"currency": "USD",
+     "rules": {
+       "cap": {"preferred": {"cap": {"at_least": "unlimited"}},
+         "fallbacks": [{"name": "capped", "accepts": {"cap": {"at_least": {"amount": 500000}}}}]},
+       "notice": {"preferred": {"period": {"at_least": {"days": 31}}},
+         "fallbacks": [{"name": "short", "accepts": {"period": {"at_least": {"days": 30}}}}]},
+       "law": {"preferred": {"one_of": ["Delaware"]},
+         "fallbacks": [{"name": "Ohio", "accepts": {"one_of": ["Ohio"]},
+           "requires": {"notice": {"period": {"at_least": {"days": 30}}}}}]}},
+     "never_together": [{"cap": "capped", "notice": "short"}]}
+
+and this deal:
+
+    {"currency": "USD", "annual_fees": 120000, "precedence": [["Main"]],
+     "documents": [{"name": "Main", "kind": "main_agreement", "terms": {
+       "cap": {"cap": {"amount": 600000}}, "notice": {"period": {"days": 30}}, "law": {"choice": "Ohio"}}}]}
+
+Then swap `cap` and `notice` in `rules`, in `never_together`, and in both.
+
+**The right answer** is `notice: 31 days` for at least one of those four orders. NOTES.md says that "asking for an unlimited cap can tie with asking for one more day's notice, and then the playbook's order decides", and the owner settled that in the ticket at b242f03. The protection for Ohio is in force before and after either change, so it should make no difference.
+
+**What it did.** It asked for `cap: unlimited` in all four, so the client can't get the milder request by reordering. With the `requires` deleted, it asks for `notice: 31 days`. Even then the order of `rules` has no effect, and the topic that's named last in the combination is the one that's changed. Each of these counterproposals does pass the review.
+
+The example playbook shows it too. With 60 days' notice and a data breach cap of 1,000,000 in the deal, it asks for `breach_notice: 48 hours` in all four orders. Without the liability cap's protection, the combination's order decides.
+
+### For the owner to decide
+1. **Is a minute acceptable for only 20 topics?** README.md gives the search's time by the number of topics, but fallbacks matter as much. I took 20 caps that each prefer 1,000,000, with six fallbacks from 900,000 down to 650,000, and a deal with every cap at 1.00. Each fallback required two other caps, chosen at random, to reach a figure from 650,000 to 1,000,000. Two such playbooks took 39 s and 85 s. With one protection on each fallback, and 30 combinations, they have as many links as README.md's 60 topics that take "under half a second". Twelve of those took about 4 s at the median, and about 15 s at worst. With three fallbacks each, 20 topics took under a second. I don't count it as a bug, since you settled that the search has no time limit, and few clients would write such a playbook.
+
+### What I tried, with no fault found
+- 20,000 random playbooks of 1 to 5 topics, through the built command, against a new model of my own. It counts periods on a calendar, and also tries every number of days up to 94 and of business days up to 69, not just the playbook's figures. No counterproposal was missed, and none changed or deadlocked more topics than it had to. The report's standings, red lines, disputes and clashes all agreed.
+- In those, a lone change was always the nearest of the figures that NOTES.md lets it offer. In 117 of the 12,256 counterproposals, other changes on the same topics were nearer on one, and no further on the rest. I read seven, and they look like the result of adding up ranks, where a choice or a missing term also has a rank. My model didn't check those totals.
+- About 1,700 copies of the three example files, each with one field of a rule, a term or a stance's entry spoiled or removed. Each error was one line that named its topic.
+- Terms that only look right, such as `{"unlimited": false}`, two units in one period, three caps in a `greater_of`, and a topic repeated through an escape. All were refused. I also tried exponents, a byte order mark, UTF-16, Windows-1252, and Unicode's line and direction marks.
+- A full disk, closed input and output, and a folder in place of a file. Each exits with 2.
+- 5,000 documents, 1,000 order forms in dispute, and 5,000 choices, which each took under a second. "No eight of these 15 concessions" took 2.5 s.
+
 ## 2027-01-09, at 5ab6682
 I found one bug.
 
