@@ -956,3 +956,94 @@ test "a program can ask the library for round figures, with no stance" {
     and proposal.changes[0].term == :cap(:amount(247_000))
   expect playbook.RoundTo.of(each(0, 1_000_000_001)) is none
 }
+
+// Runs a command with its options, on this playbook and this deal.
+fn run_files(command: Str, book_json: Str, deal_json: Str) -> CommandResult {
+  io.save("other", book_json)
+  run_command("{command} other -", input: deal_json)
+}
+
+// A deal that has an order form over its main agreement, with these terms in each.
+fn order_over_master(order_terms: Str, master_terms: Str) -> Text {
+  template = `
+    {"currency": "USD", "annual_fees": 120000,
+     "precedence": [["Order Form"], ["Master Agreement"]], "documents": [
+      {"name": "Master Agreement", "kind": "main_agreement", "terms": MASTER},
+      {"name": "Order Form", "kind": "order_form", "terms": ORDER}]}
+    `
+  edited(template, [("MASTER", "{master_terms}"), ("ORDER", "{order_terms}")])
+}
+
+const cap_rule = `
+  {"preferred": {"cap": {"at_least": "unlimited"}},
+   "fallbacks": [{"name": "capped", "accepts": {"cap": {"at_least": {"amount": 500000}}}}]}
+  `
+
+const notice_rule = `
+  {"preferred": {"period": {"at_least": {"days": 31}}},
+   "fallbacks": [{"name": "short", "accepts": {"period": {"at_least": {"days": 30}}}}]}
+  `
+
+const exclusivity_rule = `{"preferred": {"absent": true}, "red_line": true}`
+
+// A playbook that has these rules in this order, and then these other fields.
+fn book_of(rules: [(Text, Text)], other_fields: [Text] = []) -> Text {
+  entries = rules.map(((topic, rule)) => "\"{topic}\": {rule}").join(", ")
+  fields: List<Text> = [`"currency": "USD"`, "\"rules\": \{{entries}}"]
+  "\{{(fields + other_fields).join(", ")}}"
+}
+
+test "a strike under a misspelled topic goes to counsel" with scenarios {
+  expected = `
+    Verdict: refer to counsel
+
+    For counsel:
+      data_breach_caps: the playbook has no rule for it (Order Form: struck out)
+
+    Terms:
+      data_breach_cap: preferred
+        Master Agreement: unlimited
+    `
+  deal =
+    order_over_master(`{"data_breach_caps": "struck"}`, `{"data_breach_cap": {"cap": "unlimited"}}`)
+  with_tool(() => {
+    expect run_files("review", book_of([("data_breach_cap", cap_rule)]), deal)
+      == CommandResult { exit_code: 3, stdout: expected + "\n" }
+  })
+}
+
+test "a struck clause is left open only if it has no rule and isn't ignored" with scenarios {
+  expected = `
+    Verdict: refer to counsel
+
+    For counsel:
+      ip_indemnity: the playbook has no rule for it (Order Form: struck out; Master Agreement (overridden): unlimited)
+
+    Terms:
+      notice: NOT ACCEPTABLE
+        Master Agreement: 10 days
+        the playbook prefers at least 31 days
+      exclusivity: preferred
+        Order Form: struck out
+        Master Agreement (overridden): "sole supplier"
+
+    Partial counterproposal, which leaves ip_indemnity open:
+      notice: 30 days
+    `
+  rules = book_of(
+    [("notice", notice_rule), ("exclusivity", exclusivity_rule)],
+    [`"ignored_topics": ["invoicing"]`],
+  )
+  master_terms = `
+    {"notice": {"period": {"days": 10}}, "ip_indemnity": {"cap": "unlimited"},
+     "exclusivity": {"choice": "sole supplier"}}
+    `
+  deal = order_over_master(
+    `{"ip_indemnity": "struck", "exclusivity": "struck", "invoicing": "struck"}`,
+    master_terms,
+  )
+  with_tool(() => {
+    expect run_files("review", rules, deal)
+      == CommandResult { exit_code: 3, stdout: expected + "\n" }
+  })
+}
