@@ -222,6 +222,22 @@ pub proof fn a_disputed_term_is_never_signed(playbook: Playbook, deal: Deal, top
   claim not can_be_signed(playbook, deal)
 }
 
+// Whatever a document says on a topic that the client never thought about, and wherever that
+// document ranks, a lawyer sees the deal.
+pub proof fn a_topic_that_nobody_considered_goes_to_counsel(
+  playbook: Playbook,
+  deal: Deal,
+  stance: Stance,
+  topic: Text,
+) {
+  require not playbook.rules.has(topic), not playbook.ignored_topics.has(topic)
+  require any rank in deal.ranks {
+    any document in rank { document.terms.has(topic) }
+  }
+
+  claim if review(playbook, deal, stance) returns found { found.verdict is :refer }
+}
+
 // Once a counterproposal is added to the deal, each topic in the other side's stance either stands
 // as it did, or has a term that's within their limits.
 pub proof fn a_counterproposal_takes_nothing_that_was_refused(
