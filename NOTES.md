@@ -11,7 +11,7 @@
 4. Money caps are compared exactly in cents. Nothing is rounded in anyone's favor, and a round figure that I ask for is judged as exactly as any other.
 5. A notice period passes only if it's good enough whichever day the notice is given.
 6. Any complete counterproposal passes the same review.
-7. I'm never told to sign a deal with a term that my playbook doesn't cover, or whose documents contradict each other on a topic that I don't ignore. A contradiction on an ignored topic is still signed.
+7. I'm never told to sign a deal whose documents name a topic that I neither have a rule for nor ignore, even to strike it, or contradict each other on a topic that I don't ignore. A contradiction on an ignored topic is still signed.
 8. I'm never told to sign because my share of no fees came to nothing.
 9. A counterproposal never asks for anything that the other side's stance rules out.
 10. A deal is signed with a stance exactly when it's signed without one.
@@ -19,7 +19,7 @@
 12. Unless I ask for round figures, nothing is rounded.
 
 ## Other rules
-- What goes to counsel is whatever the playbook can't settle: documents of equal rank that disagree, a term that the playbook doesn't cover, a term beyond a red line, a deal in another currency, a deal without the fees that a cap figure needs, a deal that no counterproposal mends, and a deal that none mends within the other side's stance.
+- What goes to counsel is whatever the playbook can't settle: documents of equal rank that disagree, a topic that has no rule and isn't ignored, a term beyond a red line, a deal in another currency, a deal without the fees that a cap figure needs, a deal that no counterproposal mends, and a deal that none mends within the other side's stance.
 - The nearest counterproposal changes the fewest terms, and among those, asks the other side for the least. Money and time aren't weighed against each other, so asking for an unlimited cap can tie with asking for one more day's notice, and then the playbook's order decides.
 - The search for a counterproposal has no time limit, and never gives up or settles for one that isn't the nearest.
 - A period ends at the time of day that it began, and not at the close of its last day, so 3 days passes "at most 72 hours", and so does 1 business day with no holidays. Clock changes aren't allowed for.

@@ -80,7 +80,7 @@ All three are JSON, and examples/ has one of each. A misspelled field is an erro
 | a rule's `fallbacks` | its concessions, best first. Each has a `name`, the limits that it `accepts`, and perhaps the limits that it `requires` of other topics |
 | a rule's `red_line` | if true, a term outside all of the rule's positions goes to counsel |
 | `never_together` | combinations of concessions, each as `{topic: fallback name, …}` |
-| `ignored_topics` | topics that aren't judged. Any other topic with no rule goes to counsel |
+| `ignored_topics` | topics that aren't judged. Any other topic with no rule goes to counsel, even if it ends up struck |
 | `max_holidays` | how many public holidays to allow for in a period of business days. The default is 0, so set it if you have deadlines in business days |
 
 Limits allow a term if any of their fields does: `"cap"` or `"period"` with `at_least`, `at_most` or both, `"one_of": [choices]`, and `"absent": true`.
@@ -141,14 +141,12 @@ The proofs are about the library's answers, whenever it gives one. They stop sho
   - It's in the playbook's currency, and has fees if the playbook's caps need them.
   - Each topic with a rule is at its preferred position, or at a fallback whose protections are all in force.
   - It has no forbidden combination.
-  - Every other topic is ignored or struck.
+  - Every other topic that a document names is ignored.
 - A deal in another currency, or without the fees that the playbook needs, is referred with nothing judged and no counterproposal.
-- A deal is also referred for a dispute or a missing rule on a topic that isn't ignored, and for a term beyond a red line. Any other deal is referred only if the search found no counterproposal, or none that fits the stance.
+- A deal is also referred for a dispute or a missing rule on a topic that isn't ignored, and for a term beyond a red line. A topic needs a rule if any document names it, even to strike it. Any other deal is referred only if the search found no counterproposal, or none that fits the stance.
 - A term escapes a forbidden combination only if it's preferred, or meets a fallback that's listed before the named one and before any that hides it.
 - If a cap's fallbacks each set only `at_least`, with no protections, then a cap at or below the named one never escapes, unless it's preferred. That holds in any order and at any fees. With other fallbacks, a lower cap can escape where a higher one doesn't.
 - If a deal with no fees is signed, the playbook allows a cap of 0.00 only where it would at any fees. A share of fees in the deal's own terms does count as 0.00.
-
-**A topic that ends up struck needs no rule.** It isn't referred or left open, and the report doesn't show it. So if a strike's topic is misspelled, the clause that it was meant to remove still counts, and the deal may be signed.
 
 **Proved of caps, periods and choices:**
 - Limits allow a cap or a period exactly when it's within both of their ends, a choice when they list it, and a missing or struck term when they say `absent`.
@@ -157,7 +155,7 @@ The proofs are about the library's answers, whenever it gives one. They stop sho
 - Hours, days and weeks compare exactly with each other, and so do months and years.
 
 **Proved of a counterproposal:**
-- It leaves open exactly the topics that have no rule and aren't ignored.
+- It leaves open exactly the topics that a document names, that have no rule and aren't ignored.
 - It changes no firm topic, and asks for nothing outside the other side's limits. That holds whether it's complete or partial, and rounded or not.
 - A stance never decides whether a deal is signed, and changes no term's standing and no clash.
 - "If they moved" comes only in a referral with no counterproposal, and at least one of its changes goes against the stance.

@@ -152,9 +152,6 @@ pub fn uncovered_topics(playbook: Playbook, deal: Deal) -> List<Text> {
   claim result.is_empty() == is_covered(playbook, deal)
   claim every topic: Text { result.has(topic) == not covers(topic, playbook, deal) }
 
-  deal.topics().filter(
-    topic => not playbook.rules.has(topic)
-      and not playbook.ignored_topics.has(topic)
-      and not deal.effective(topic).is_absent()
-  )
+  deal.topics()
+    .filter(topic => not playbook.rules.has(topic) and not playbook.ignored_topics.has(topic))
 }

@@ -100,9 +100,9 @@ test "a term beyond a red line is referred" {
   expect assess_order([("exclusivity", days(1))]).referrals == [:red_line("exclusivity")]
 }
 
-test "a topic with no rule is referred, unless it's ignored or struck" {
+test "a topic with no rule is referred even if it's struck, unless it's ignored" {
   found = assess_order([("audit", days(5)), ("address", :choice("Elm St")), ("escrow", :struck)])
-  expect found.referrals == [:uncovered("audit")] and not found.passes()
+  expect found.referrals == [:uncovered("audit"), :uncovered("escrow")] and not found.passes()
 }
 
 test "a dispute on a topic with no rule is referred, unless the topic is ignored" {

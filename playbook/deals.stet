@@ -85,6 +85,10 @@ pub fn Deal.topics(self) -> List<Text> {
     }
   }
 
+  claim every topic in result {
+    any rank in @ranks { mentions(rank, topic) }
+  }
+
   mentioned = @ranks.flat_map(rank => rank.flat_map(document => document.terms.keys()))
   Set.of(mentioned).keys()
 }

@@ -277,9 +277,7 @@ fn Model.referrals(self, deal: Deal) -> List<Referral> {
     }
   }
 
-  if in_force(deal, "audit") is not :unstated | :stated(:struck) {
-    referrals.push(:uncovered("audit"))
-  }
+  if not governing_terms(deal, "audit").is_empty() { referrals.push(:uncovered("audit")) }
 
   referrals
 }

@@ -147,7 +147,7 @@ pub spec fn has_no_clash(playbook: Playbook, deal: Deal) -> Bool {
   }
 }
 
-// Each topic that a document mentions has a rule, is ignored on purpose, or has been struck.
+// Each topic that a document mentions has a rule, or is ignored on purpose.
 pub spec fn is_covered(playbook: Playbook, deal: Deal) -> Bool {
   every topic: Text { covers(topic, playbook, deal) }
 }
@@ -155,7 +155,7 @@ pub spec fn is_covered(playbook: Playbook, deal: Deal) -> Bool {
 pub spec fn covers(topic: Str, playbook: Playbook, deal: Deal) -> Bool {
   playbook.rules.has(topic)
     or playbook.ignored_topics.has(topic)
-    or deal.effective(topic) is :unstated | :stated(:struck)
+    or deal.effective(topic) is :unstated
 }
 
 // The change is on a free topic, or is to a term that the other side's limits allow.
