@@ -1047,3 +1047,20 @@ test "a struck clause is left open only if it has no rule and isn't ignored" wit
       == CommandResult { exit_code: 3, stdout: expected + "\n" }
   })
 }
+
+test "an option that's given twice is one line that names it" with scenarios {
+  command = each("review", "counter")
+  (name, options) = each(
+    ("--stance", "--stance first --stance second"),
+    ("--stance", "--stance=first --round-to 1000 --stance first"),
+    ("--round-to", "--round-to 1000 --round-to 1000"),
+    ("--round-to", "--round-to=10 --stance first --round-to=1000"),
+  )
+  with_tool(() => {
+    io.save("first", `{"data_breach_cap": "firm"}`)
+    io.save("second", `{"breach_notice": "firm"}`)
+    refused = run_command("{command} book - {options}", input: example_deal)
+    expect refused.exit_code == 2 and refused.stdout.is_empty()
+    expect refused.stderr.count("\n") == 1 and refused.stderr.contains(name)
+  })
+}
