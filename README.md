@@ -20,7 +20,7 @@ In that deal, an order form overrides an unlimited data breach cap. The new cap 
 
     tmp/main counter examples/playbook.json examples/deal.json | tmp/main review examples/playbook.json -
 
-`review` exits with 0 to sign, 1 to negotiate and 3 to refer. `counter` exits with 0 if what it prints can be signed, and with 3 if the counterproposal is partial or there's none. Both exit with 2 for an error.
+`review` exits with 0 to sign, 1 to negotiate and 3 to refer. `counter` exits with 0 if what it prints can be signed, and with 3 if the counterproposal is partial or there's none. Both exit with 2 for an error, such as an option that's given twice.
 
 ### A second round
 Say the vendor won't touch the liability cap, and will never go above 2,000,000 for a data breach. Record that as their *stance*, as examples/stance.json does:

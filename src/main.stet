@@ -122,7 +122,7 @@ fn run(command: Command) -> u8 {
 }
 
 fn main() -> u8 {
-  command = cli.read<Command>("playbook") catch e { return cli.report(e) }
+  command = cli.read<Command>("playbook", reject_repeats: true) catch e { return cli.report(e) }
   run(command) catch e {
     io.report(failure_code, "playbook: {system.unquoted_line(e.message)}")
   }
