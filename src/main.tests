@@ -1064,3 +1064,29 @@ test "an option that's given twice is one line that names it" with scenarios {
     expect refused.stderr.count("\n") == 1 and refused.stderr.contains(name)
   })
 }
+
+// Expects counter to print the deal as amended with this term, and still to refer the topic.
+fn expect_mended_and_referred(book_json: Str, deal_json: Str, topic: Str, term: playbook.Term) {
+  amended = playbook.read_deal(deal_json).amended([playbook.Change { topic, term }])
+  proposed = run_files("counter", book_json, deal_json)
+  expect proposed.exit_code == 3 and proposed.stdout == "{playbook.write_deal(amended)}\n"
+  expect proposed.stderr.count("\n") == 1
+  expect proposed.stderr.contains("counsel") and proposed.stderr.contains(topic)
+}
+
+test "counter mends a term that's beyond a red line, and still refers it" with scenarios {
+  rules = book_of([("exclusivity", exclusivity_rule)])
+  deal = master_with(`{"exclusivity": {"choice": "sole supplier"}}`)
+  with_tool(() => expect_mended_and_referred(rules, deal, "exclusivity", :struck))
+}
+
+test "counter settles a dispute, and still refers it" with scenarios {
+  rules = book_of([("notice", notice_rule)])
+  ranked = order_over_master(
+    `{"notice": {"period": {"days": 10}}}`,
+    `{"notice": {"period": {"days": 45}}}`,
+  )
+  deal =
+    edited(ranked, [(`"Order Form"], ["Master Agreement"`, `"Master Agreement", "Order Form"`)])
+  with_tool(() => expect_mended_and_referred(rules, deal, "notice", :period(:days(45))))
+}
