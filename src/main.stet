@@ -115,6 +115,11 @@ fn print_counter(inputs: Inputs) -> u8 {
 }
 
 fn run(command: Command) -> u8 {
+  // Whichever command I run, it tells me to see counsel exactly when the review does.
+  claim if succeeds {
+    last playbook.review returned found and (result == 3) == (found.verdict is :refer)
+  }
+
   match command {
     :review(inputs) => print_review(inputs)
     :counter(inputs) => print_counter(inputs)
