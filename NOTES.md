@@ -17,6 +17,7 @@
 10. A deal is signed with a stance exactly when it's signed without one.
 11. Rounding never changes the verdict, the exit code, or which topics the counterproposal changes.
 12. Unless I ask for round figures, nothing is rounded.
+13. `counter` never exits with 0 for a deal that `review` refers.
 
 ## Other rules
 - What goes to counsel is whatever the playbook can't settle: documents of equal rank that disagree, a topic that has no rule and isn't ignored, a term beyond a red line, a deal in another currency, a deal without the fees that a cap figure needs, a deal that no counterproposal mends, and a deal that none mends within the other side's stance.
@@ -43,5 +44,6 @@
 - A share of fees in a stance comes to 0.00 in a deal with no fees. That doesn't keep the deal from being judged.
 - A stance's topics are checked even if the deal isn't judged. A document names a topic even where its term is struck or overridden.
 - A referral for a red line or a dispute still comes with a complete counterproposal, unless there's a deadlock. One for a topic with no rule comes with a partial one, if other terms need changing, and never strikes that topic.
+- If `counter`'s counterproposal is partial or there's none, its line for counsel says just that, and names no red line or dispute.
 - Nothing is judged in a deal whose currency isn't the playbook's.
 - A JSON error shows only the first 100 bytes of a longer topic.

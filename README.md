@@ -20,7 +20,7 @@ In that deal, an order form overrides an unlimited data breach cap. The new cap 
 
     tmp/main counter examples/playbook.json examples/deal.json | tmp/main review examples/playbook.json -
 
-`review` exits with 0 to sign, 1 to negotiate and 3 to refer. `counter` exits with 0 if what it prints can be signed, and with 3 if the counterproposal is partial or there's none. Both exit with 2 for an error, such as an option that's given twice.
+`review` exits with 0 to sign, 1 to negotiate and 3 to refer. `counter` exits with 3 exactly when `review` does, and otherwise with 0, and then what it prints can be signed. If it mends a term that's beyond a red line or disputed, it prints the amended deal, and names those topics for counsel on standard error. Both exit with 2 for an error, such as an option that's given twice.
 
 ### A second round
 Say the vendor won't touch the liability cap, and will never go above 2,000,000 for a data breach. Record that as their *stance*, as examples/stance.json does:
@@ -133,7 +133,7 @@ fn main() {
 ```
 
 ## How sure it is
-The proofs are about the library's answers, whenever it gives one. They stop short of the JSON text and the printed report.
+The proofs are about the library's answers, whenever it gives one, and the command's exit code for a referral. They stop short of the JSON text and the printed report.
 
 **Proved of the verdict:**
 - A topic is decided by the highest-ranked documents that mention it, so an overridden term never satisfies the playbook. If those documents disagree, the deal isn't signed, unless the topic is ignored.
@@ -165,6 +165,8 @@ The proofs are about the library's answers, whenever it gives one. They stop sho
 - A playbook keeps its currency, rules, holidays and ignored topics, and each name in `never_together` means the fallback of that name.
 - Reading or writing a deal keeps its currency, fees, documents and order of precedence, including which documents rank equally.
 
+**Proved of the command:** unless it meets an error, either command exits with 3 exactly when the library refers the deal.
+
 **Checked on every call:** a complete counterproposal passes the same review, before and after rounding, and a verdict to negotiate comes with one. The changes under "If they moved" pass too, unless a missing rule leaves a topic open. If a check failed, the library would panic and give no answer. The search that finds the counterproposal isn't proved.
 
 **Only tested:**
@@ -176,6 +178,6 @@ The proofs are about the library's answers, whenever it gives one. They stop sho
 - That 60 linked topics get their verdict promptly, even where rules conflict or protections pull both ways, and with a stance on 30 of them.
 - The reasons that come with a verdict: each term's standing and sources, the protections that it lacks, and which clashes and referrals are listed.
 - Reading and writing JSON, which playbooks, deals and stances are refused, and that an error names its topic.
-- The command, with its report and exit codes, and the steps above for using the library.
+- The rest of the command, with its options, report, messages and other exit codes, and the steps above for using the library.
 
 **Speed.** 5,000 topics in 20 documents take about half a second. Finding the nearest counterproposal is NP-hard, though, and has no time limit, and the verdict waits for it. If no term is a preferred one, 60 topics that are tied together by 120 protections and 30 combinations take under half a second, whether or not some rules conflict. 100 such topics take up to 10 s, 150 take up to a minute, and 300 can take far longer. A stance can add a second search. With one on 30 of those 60 topics, deadlocked or not, a review still took under half a second. Where every term is equally poor, the slowest of 2,800 such reviews took 5 s. Rounding adds a smaller search, which took under 0.2 s on 60 or 100 tangled caps.

@@ -3,7 +3,7 @@
 import cli
 import io
 import json
-import playbook { Deal, Playbook, RoundTo, Stance, Verdict }
+import playbook { Deal, Playbook, Referral, RoundTo, Stance, Verdict }
 import system
 import ./report
 
@@ -11,7 +11,7 @@ import ./report
 // to refer to counsel, and 2 for an error.
 type Command =
   | review(Inputs)  // print the verdict, its reasons and the counterproposal
-  // print the deal with the counterproposal added, and exit with 0 if it can be signed
+  // print the deal with the counterproposal added, and exit with 0 unless it's for counsel
   | counter(Inputs)
 
 data Inputs {
@@ -111,7 +111,22 @@ fn print_counter(inputs: Inputs) -> u8 {
     )
   }
 
-  exit_code(:sign)
+  if review.verdict is not :refer { return exit_code(:sign) }
+
+  reasons = review.assessment.referrals.filter_map(referral => mended_reason(referral)).join(", ")
+  io.report(
+    exit_code(:refer),
+    "playbook: {system.unquoted_line(reasons)}, so refer the deal to counsel",
+  )
+}
+
+// Only these referrals come with a complete counterproposal.
+fn mended_reason(referral: Referral) -> Text? {
+  match referral {
+    :red_line(topic) => "\"{topic}\" is beyond a red line"
+    :disputed(topic) => "\"{topic}\" is disputed"
+    else => none
+  }
 }
 
 fn run(command: Command) -> u8 {

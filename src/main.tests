@@ -112,12 +112,19 @@ test "a partial or missing counterproposal exits with 3" with scenarios {
 }
 
 test "a red line or a dispute still gets a counterproposal that can be signed" with scenarios {
-  edits: List<(Text, Text)> = [each(("invoicing", "exclusivity"), (`"], ["`, `", "`))]
+  red_line: (Text, Text) = ("invoicing", "exclusivity")
+  dispute: (Text, Text) = (`"], ["`, `", "`)
+  (edits, reasons): (List<(Text, Text)>, Text) = each(
+    ([red_line], `"exclusivity" is beyond a red line`),
+    ([dispute], `"data_breach_cap" is disputed`),
+    ([red_line, dispute], `"data_breach_cap" is disputed, "exclusivity" is beyond a red line`),
+  )
   with_tool(() => {
     expect run_on("review", edits).exit_code == 3
 
     proposed = run_on("counter", edits)
-    expect proposed.exit_code == 0 and proposed.stderr.is_empty()
+    expect proposed.exit_code == 3
+    expect proposed.stderr == "playbook: {reasons}, so refer the deal to counsel\n"
     expect run_command("review book -", input: proposed.stdout).exit_code == 0
   })
 }
@@ -1089,4 +1096,28 @@ test "counter settles a dispute, and still refers it" with scenarios {
   deal =
     edited(ranked, [(`"Order Form"], ["Master Agreement"`, `"Master Agreement", "Order Form"`)])
   with_tool(() => expect_mended_and_referred(rules, deal, "notice", :period(:days(45))))
+}
+
+test "counter names every topic for counsel in one line, whatever its name" with scenarios {
+  topics = List<Text>.filled_by(1000, number => "clause\\n{number}")
+  rules = book_of(topics.map(topic => (topic, exclusivity_rule)))
+  terms = topics.map(topic => "\"{topic}\": \{\"choice\": \"yes\"}").join(", ")
+  with_tool(() => {
+    proposed = run_files("counter", rules, master_with("\{{terms}}"))
+    expect proposed.exit_code == 3 and proposed.stderr.count("\n") == 1
+    for number in 0..topics.size {
+      expect proposed.stderr.contains("\"clause\\x0a{number}\" is beyond a red line")
+    }
+  })
+}
+
+test "a partial counterproposal says only that, though it mends a red line" with scenarios {
+  rules = book_of([("exclusivity", exclusivity_rule)])
+  deal = master_with(`{"exclusivity": {"choice": "sole supplier"}, "audit": "struck"}`)
+  with_tool(() => {
+    proposed = run_files("counter", rules, deal)
+    expect proposed.exit_code == 3
+    expect proposed.stderr
+      == "playbook: the counterproposal is partial, so refer the rest to counsel\n"
+  })
 }
