@@ -117,3 +117,12 @@ test "caps that only pass together still take their nearest figures" {
   expect in_thousands(draft, terms: [("low", :struck)]).terms()
     == [amount(2000), amount(6000), amount(247_000)]
 }
+
+test "where ways of rounding tie, the earlier topic keeps its nearest figure" {
+  // Both caps are offered at 5,600. Either can be 6,000, but not both.
+  rule = Rule { ..conceding(between(6000, none)), preferred: between(5600, 5900) }
+  (first, second): (Text, Text) = each(("cap", "breach"), ("breach", "cap"))
+  var draft = draft_of([(first, rule), (second, rule)])
+  draft.never_together = [Map.of_pairs([("cap", "low"), ("breach", "low")])]
+  expect in_thousands(draft).terms() == [amount(6000), amount(5600)]
+}

@@ -1121,3 +1121,47 @@ test "a partial counterproposal says only that, though it mends a red line" with
       == "playbook: the counterproposal is partial, so refer the rest to counsel\n"
   })
 }
+
+// Rules out a capped liability together with short notice, and names them in each order in turn.
+fn book_with_tie(rules: [(Text, Text)]) -> Text {
+  combination = each(
+    `{"notice": "short", "liability_cap": "capped"}`,
+    `{"liability_cap": "capped", "notice": "short"}`,
+  )
+  book_of(rules, ["\"never_together\": [{combination}]"])
+}
+
+test "a tie leaves the earlier rule's term alone, whatever it protects" with scenarios {
+  ohio_rule = `
+    {"preferred": {"one_of": ["Delaware"]}, "fallbacks": [
+      {"name": "Ohio", "accepts": {"one_of": ["Ohio"]},
+       "requires": {"notice": {"period": {"at_least": {"days": 30}}}}}]}
+    `
+  cap: (Text, Text) = ("liability_cap", cap_rule)
+  notice: (Text, Text) = ("notice", notice_rule)
+  (first, second, asked) =
+    each((cap, notice, "notice: 31 days"), (notice, cap, "liability_cap: unlimited"))
+  rules = book_with_tie([first, second, ("governing_law", ohio_rule)])
+  terms = `
+    {"liability_cap": {"cap": {"amount": 600000}}, "notice": {"period": {"days": 30}},
+     "governing_law": {"choice": "Ohio"}}
+    `
+  with_tool(() => {
+    found = run_files("review", rules, master_with(terms))
+    expect found.exit_code == 1 and found.stdout.ends_with("\nCounterproposal:\n  {asked}\n")
+  })
+}
+
+test "where both terms change, a tie gives the earlier rule the nearer one" with scenarios {
+  rules = book_with_tie([("notice", notice_rule), ("liability_cap", cap_rule)])
+  deal = master_with(
+    `{"liability_cap": {"cap": {"amount": 100000}}, "notice": {"period": {"days": 10}}}`
+  )
+  with_tool(() => {
+    found = run_files("review", rules, deal)
+    expect found.exit_code == 1
+    expect found.stdout.ends_with(
+      "\nCounterproposal:\n  notice: 30 days\n  liability_cap: unlimited\n"
+    )
+  })
+}
