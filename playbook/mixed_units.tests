@@ -495,19 +495,18 @@ fn Model.multiples_near(self, term: Term, round_to: RoundTo) -> List<Term> {
     .sorted_by(multiple => @measures.gap(term, multiple) else panic("they're caps"))
 }
 
-// Lists every way to round these changes, with how many give up their first try, and how many tries
-// are given up in all.
-fn Model.roundings(self, changes: [Change], round_to: RoundTo) -> Map<List<Change>, (Int, Int)> {
-  [change, ..] = changes else return Map.of_pairs([(List<Change>(), (0, 0))])
+// Lists every way to round these changes, with how many tries each change gives up.
+fn Model.roundings(self, changes: [Change], round_to: RoundTo) -> Map<List<Change>, List<Int>> {
+  [change, ..] = changes else return Map.of_pairs([(List<Change>(), List<Int>())])
   var tries =
     @multiples_near(change.term, round_to).filter(term => @may_become(change.topic, :stated(term)))
   _ = tries.push_unique(change.term)
 
-  var ways = Map<List<Change>, (Int, Int)>()
-  for rest, cost in @roundings(changes[1..], round_to) {
+  var ways = Map<List<Change>, List<Int>>()
+  for rest, given_up in @roundings(changes[1..], round_to) {
     for at, term in tries {
       first: List<Change> = [Change { topic: change.topic, term }]
-      ways[first + rest] = (cost.0 + min(at, 1), cost.1 + at)
+      ways[first + rest] = [at] + given_up
     }
   }
 
@@ -528,7 +527,8 @@ fn Model.check_rounding(self, deal: Deal, round_to: RoundTo) -> List<Text> {
 
   var ways = @roundings(offered, round_to)
   ways.retain((changes, _) => @accepts(terms_in_force(deal.amended(changes))))
-  expect ways.has(asked) and ways.values().min() == ways[asked]
+  costs = ways.values().map(given_up => (given_up.count(n => n > 0), given_up.sum(), given_up))
+  expect ways.has(asked) and costs.min()?.2 == ways[asked]
 
   var outcomes = List<Text>()
   for at, change in asked {

@@ -28,6 +28,11 @@ fn meets(chosen: [Size], demands: [Demand]) -> Bool {
 
 fn cost_of(chosen: [Size]) -> (Int, Int) { (chosen.count(option => option > 0), chosen.sum()) }
 
+// Lists compare item by item, so a tie goes to the lower option on the first topic that differs.
+fn first_cheapest(choices: [List<Size>]) -> List<Size>? {
+  choices.sorted().min_by(chosen => cost_of(chosen))
+}
+
 fn random_way(edit rng: random.Rng, topic_count: Size) -> Way {
   var topics = List<Size>.filled_by(topic_count, at => at), way = List<Need>()
   rng.shuffle(edit topics)
@@ -43,7 +48,7 @@ fn random_way(edit rng: random.Rng, topic_count: Size) -> Way {
   way
 }
 
-test "the answer is as cheap as the best of all choices" {
+test "the answer is the first of the cheapest of all choices" {
   topic_count = 6
   for seed in 0..300 {
     var rng = random.new(u64(seed)), demands = List<Demand>()
@@ -53,15 +58,13 @@ test "the answer is as cheap as the best of all choices" {
       demands.push(ways)
     }
 
-    var costs = List<(Int, Int)>()
+    var choices = List<List<Size>>()
     for code in 0..3.pow(topic_count) {
       chosen = List<Size>.filled_by(topic_count, topic => code / 3.pow(topic) % 3)
-      if meets(chosen, demands) { costs.push(cost_of(chosen)) }
+      if meets(chosen, demands) { choices.push(chosen) }
     }
 
-    found = cheapest(List<Size>.filled(topic_count, 3), demands)
-    expect found.map(chosen => cost_of(chosen)) == costs.min()
-    if found is some(chosen) { expect meets(chosen, demands) }
+    expect cheapest(List<Size>.filled(topic_count, 3), demands) == first_cheapest(choices)
   }
 }
 
@@ -72,25 +75,25 @@ test "a long chain of either-or demands is solved without trying every choice" {
 }
 
 // Tries each option of each topic in turn, and backs out only when a demand has failed.
-fn least_cost(
+fn best_choice(
   edit chosen: List<Size>,
   option_count: Size,
   ending_at: [List<Demand>],
-) -> (Int, Int)? {
-  if chosen.size == ending_at.size { return cost_of(chosen) }
+) -> List<Size>? {
+  if chosen.size == ending_at.size { return copy chosen }
 
-  var costs = List<(Int, Int)>()
+  var choices = List<List<Size>>()
   for option in 0..option_count {
     chosen.push(option)
     if meets(chosen, ending_at[chosen.size - 1])
-        and least_cost(edit chosen, option_count, ending_at) is some(cost) {
-      costs.push(cost)
+        and best_choice(edit chosen, option_count, ending_at) is some(best) {
+      choices.push(best)
     }
 
     _ = chosen.pop()
   }
 
-  costs.min()
+  first_cheapest(choices)
 }
 
 // Each demand is on a few neighboring topics, so that groups split off and come up again.
@@ -109,12 +112,10 @@ test "the answer is the cheapest when groups recur, however little the cache kee
     }
 
     var chosen = List<Size>()
-    least = least_cost(edit chosen, 3, ending_at)
+    best = best_choice(edit chosen, 3, ending_at)
     demands = ending_at.flat_map(some_demands => some_demands)
     for cache_limit in [0, 10, max_known_demands] {
-      found = cheapest(List<Size>.filled(topic_count, 3), demands, cache_limit)
-      expect found.map(options => cost_of(options)) == least
-      if found is some(options) { expect meets(options, demands) }
+      expect cheapest(List<Size>.filled(topic_count, 3), demands, cache_limit) == best
     }
   }
 }
@@ -165,7 +166,7 @@ fn cost_with(chosen: [Size], drawbacks: Drawbacks) -> (Int, (Int, Int), Int) {
   (taken.count(one => one is :last_resort), cost_of(chosen), taken.count(one => one is :loses_ties))
 }
 
-test "with drawbacks, the answer is as cheap as the best of all choices" {
+test "with drawbacks, the answer is the first of the cheapest of all choices" {
   topic_count = 6
   for seed in 0..600 {
     var rng = random.new(u64(seed)), demands = List<Demand>(), drawbacks = Drawbacks()
@@ -183,14 +184,13 @@ test "with drawbacks, the answer is as cheap as the best of all choices" {
       }
     }
 
-    var costs = List<(Int, (Int, Int), Int)>()
+    var choices = List<List<Size>>()
     for code in 0..3.pow(topic_count) {
       chosen = List<Size>.filled_by(topic_count, topic => code / 3.pow(topic) % 3)
-      if meets(chosen, demands) { costs.push(cost_with(chosen, drawbacks)) }
+      if meets(chosen, demands) { choices.push(chosen) }
     }
 
-    found = cheapest(List<Size>.filled(topic_count, 3), demands, drawbacks: drawbacks)
-    expect found.map(chosen => cost_with(chosen, drawbacks)) == costs.min()
-    if found is some(chosen) { expect meets(chosen, demands) }
+    expect cheapest(List<Size>.filled(topic_count, 3), demands, drawbacks: drawbacks)
+      == choices.sorted().min_by(chosen => cost_with(chosen, drawbacks))
   }
 }

@@ -145,3 +145,20 @@ test "a stance on half of the topics gets a way round it, or a deadlock" {
   changes = found.counterproposal?.changes else found.if_they_moved
   expect review(playbook, deal.amended(changes)).verdict == :sign
 }
+
+test "the order of the combinations, and of the topics in each, never changes a counterproposal" {
+  var rng = random.new(u64(each(0..10)))
+  draft = tangle(edit rng)
+  deal = poor_deal(edit rng)
+
+  var shuffled = copy draft
+  rng.shuffle(edit shuffled.never_together)
+  for edit names in shuffled.never_together {
+    var pairs = names.map((topic, name) => (topic, name))
+    rng.shuffle(edit pairs)
+    names = Combination.of(pairs, pair => pair)
+  }
+
+  expect review(Playbook.new(shuffled), deal).counterproposal
+    == review(Playbook.new(draft), deal).counterproposal
+}
