@@ -18,10 +18,12 @@
 11. Rounding never changes the verdict, the exit code, or which topics the counterproposal changes.
 12. Unless I ask for round figures, nothing is rounded.
 13. `counter` never exits with 0 for a deal that `review` refers.
+14. The order of my combinations, or of the topics within one, never changes the counterproposal.
 
 ## Other rules
 - What goes to counsel is whatever the playbook can't settle: documents of equal rank that disagree, a topic that has no rule and isn't ignored, a term beyond a red line, a deal in another currency, a deal without the fees that a cap figure needs, a deal that no counterproposal mends, and a deal that none mends within the other side's stance.
 - The nearest counterproposal changes the fewest terms, and among those, asks the other side for the least. Money and time aren't weighed against each other, so asking for an unlimited cap can tie with asking for one more day's notice, and then the playbook's order decides.
+- When changes tie after every other rule here, the topics are gone through in the order of `rules`. At the first where they differ, the one that leaves the term alone wins, or else the one with the nearer rank. That goes with a stance, and for "If they moved", too.
 - The search for a counterproposal has no time limit, and never gives up or settles for one that isn't the nearest.
 - A period ends at the time of day that it began, and not at the close of its last day, so 3 days passes "at most 72 hours", and so does 1 business day with no holidays. Clock changes aren't allowed for.
 - Business days are Monday to Friday, with up to the playbook's `max_holidays` off.
@@ -39,7 +41,7 @@
 - Before any rounding, a counterproposal offers only the playbook's own figures, the stance's, a period's equivalent in days, or a disputing document's term. On a topic whose limits, mine and theirs together, use business days at both ends, it may also offer a period's equivalent in business days. On each topic, those that gain something are ranked by nearness, and "asks for the least" means the lowest total of those ranks. A period's nearness goes by the midpoint of its shortest and longest lengths. Moving a cap or a period is nearer than striking it.
 - With a stance, their figures are ranked along with mine, and fitting the stance counts as a gain. A figure that the stance rules out still counts in the ranks. Of two sets of changes that are as near, the one with fewer of their figures wins.
 - Rounding comes after the counterproposal is chosen, and touches only its caps. Each becomes the multiple that's nearest to its exact worth, and halfway goes up, even if that's 0.00. A cap stays as it's offered if it comes to unlimited, or if that multiple is too large for an amount.
-- Round figures are judged together, with protections and combinations. Each cap tries the nearest multiple, then the one on its other side, and then the figure as offered, skipping any that the stance rules out. As few caps as possible give up their first try, and then as few as possible go on to a third.
+- Round figures are judged together, with protections and combinations. Each cap tries the nearest multiple, then the one on its other side, and then the figure as offered, skipping any that the stance rules out. As few caps as possible give up their first try, and then as few as possible go on to a third. Where ways of rounding still tie, the topic that's earlier in `rules` keeps its earlier try.
 - In a deadlock, "If they moved" is the counterproposal that I'd get without a stance, unless other changes go against the stance on fewer topics. Like a partial counterproposal, it leaves a topic with no rule open.
 - A share of fees in a stance comes to 0.00 in a deal with no fees. That doesn't keep the deal from being judged.
 - A stance's topics are checked even if the deal isn't judged. A document names a topic even where its term is struck or overridden.

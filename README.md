@@ -90,6 +90,8 @@ Limits allow a term if any of their fields does: `"cap"` or `"period"` with `at_
 - Limits mean that it can be changed only to a term that they allow, at the deal's fees and with the playbook's holidays. Striking it needs `absent`. Leaving it as it stands always fits.
 - A topic that neither the playbook nor any document names is an error. An entry for a topic that's ignored, or has no rule, has no effect.
 
+**The order of your rules.** List first the topics that you'd least like to reopen. The nearest counterproposal changes the fewest terms, by the fewest steps from one of your figures to the next, so asking for an unlimited cap can tie with asking for one more day's notice. In a tie, the first topic in `rules` where the two differ decides: the one that leaves that term alone wins, or else the one that moves it less. So with the cap's rule first, you ask for the extra day. That goes with a stance and for "If they moved:" too, and where ways of rounding tie, the earlier topic keeps its earlier try. The order of `never_together`, or of the topics in a combination, never changes the counterproposal.
+
 **Hidden fallbacks.** A term stands at the first fallback that it meets, so an earlier fallback can hide a later one. "At least 250,000" hides "at least 12 months of fees" once the fees reach 250,000.
 - One set of limits *covers* another if it allows each kind of term, each choice and any absence that the other does, and, for the kinds that the other allows, each end that it sets is also set by the other, at least as strictly. Ends are compared as terms are, at the deal's fees and with the playbook's holidays.
 - A fallback *hides* a later one if what it accepts covers what the later one accepts, and each protection that it requires covers one that the later one requires on the same topic.
@@ -173,6 +175,7 @@ The proofs are about the library's answers, whenever it gives one, and the comma
 - That a counterproposal is found if there is one, that it's the nearest, and that a partial one mends all but the topics that it leaves open. Two slow models try the alternatives on 5,900 random playbooks. In 4,900 of those, the figures mix hours, days, business days and months, with up to 2 holidays, and caps mix amounts and shares of fees.
 - With a stance: that a counterproposal is found if one fits, that it's the one without a stance if that fits, and otherwise the nearest, and that a deadlock names the fewest topics. One of those models checks 4,000 reviews with random stances.
 - With `--round-to`: that each cap takes its nearest multiple if they all can, that otherwise as few as possible give way, and that a partial counterproposal still mends what it did. The same model tries every way to round 12,000 random reviews.
+- That the order of `rules` decides a tie, and the order of combinations doesn't. A third model gives the exact changes for 2,000 random playbooks of periods, each with a stance and without, and the test of rounding checks its ties too.
 - That periods in units that don't convert exactly, such as days and months, aren't refused needlessly.
 - That limits which cover others allow every term that the others do.
 - That 60 linked topics get their verdict promptly, even where rules conflict or protections pull both ways, and with a stance on 30 of them.

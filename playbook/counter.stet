@@ -84,7 +84,8 @@ fn terms_to_try(change: Change, round_to: RoundTo, stance: Stance, basis: Basis)
     + [change.term]
 }
 
-// For the search, option 0 is the present term, and the offers follow it.
+// For the search, option 0 is the present term, and the offers follow it. The menus are numbered in
+// the order of the playbook's rules, which is how that order comes to decide a tie.
 type Menu { number: Size, present: Effective, offers: List<Term> }
 
 type Menus { by_topic: Map<Text, Menu>, drawbacks: Drawbacks, basis: Basis }

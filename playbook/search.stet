@@ -2,6 +2,8 @@
 //
 // Topics and options are numbers here. Option 0 leaves a term alone, and each later one is a step
 // further from it. The cheapest choice changes the fewest topics, and then takes the fewest steps.
+// Of two that are as cheap, it's the one with the lower option on the first topic where they
+// differ.
 //
 // The problem is NP-hard, so this is a branch and bound. It stays quick on real playbooks because
 // it solves demands that share no topic apart, remembers each group that it has solved, and turns
@@ -49,6 +51,7 @@ pub fn cheapest(
 
   var chosen = List<Size>.filled(option_counts.size, 0)
   for (topic, option) in plan.choices { chosen[topic] = option }
+  search.break_ties(open, edit chosen)
   chosen
 }
 
@@ -142,6 +145,41 @@ fn Search.solve_group(edit self, group: List<Demand>, floor: Floor, budget: Cost
   if best is none { @dead_ends.increment(topic) }
   @remember(group, if best is some(plan) { :best(plan) } else { :at_least(budget) })
   best
+}
+
+// Given a cheapest choice, settles each topic in order on the lowest option that costs no more.
+// Doing this afterward lets the search itself skip every plan that only ties with its best.
+fn Search.break_ties(edit self, take demands: List<Demand>, edit chosen: List<Size>) {
+  @dead_ends = Map()  // Settling topics in order leads to different ones.
+  var groups = independent_groups(demands)
+  while groups.pop() is some(group) {
+    topics = topics_in(group)
+    at = topics.find_where(topic => chosen[topic] > 0) else continue
+    var left = group
+    for topic in topics[..at] {
+      left = after_choosing(left, topic, 0) else panic("the choice meets every demand")
+    }
+
+    first = topics[at]
+    cost = topics.sum(topic => @price(topic, chosen[topic]))
+    for option in 0..chosen[first] {
+      rest = after_choosing(left, first, option) else continue
+      plan = @solve(rest, cost + 1 - @price(first, option)) else continue
+      for topic in topics { chosen[topic] = 0 }
+      for (topic, its_option) in plan.choices { chosen[topic] = its_option }
+      chosen[first] = option
+      break
+    }
+
+    rest = after_choosing(left, first, chosen[first]) else panic("the choice meets every demand")
+    groups += independent_groups(rest)
+  }
+}
+
+// These are in rising order.
+fn topics_in(demands: [Demand]) -> List<Size> {
+  named = demands.flat_map(demand => demand.flat_map(way => way.map(need => need.topic)))
+  Set.of(named).keys().sorted()
 }
 
 // No plan costs less than `total`, plus what's still `unpaid` of each option that it takes.
