@@ -163,7 +163,7 @@ fn Search.break_ties(edit self, take demands: List<Demand>, edit chosen: List<Si
     first = topics[at]
     cost = topics.sum(topic => @price(topic, chosen[topic]))
     for option in 0..chosen[first] {
-      rest = after_choosing(left, first, option) else continue
+      rest = after_choosing(copy left, first, option) else continue
       plan = @solve(rest, cost + 1 - @price(first, option)) else continue
       for topic in topics { chosen[topic] = 0 }
       for (topic, its_option) in plan.choices { chosen[topic] = its_option }
@@ -289,17 +289,15 @@ fn Search.next_topic(self, demands: [Demand]) -> Size? {
 }
 
 // Returns what's left to meet once a topic takes an option, or none if a demand can't be met.
-fn after_choosing(demands: [Demand], topic: Size, option: Size) -> List<Demand>? {
-  var left = List<Demand>()
-  for demand in demands {
-    ways: Demand = demand
-      .filter(way => way.all(need => need.topic != topic or need.options.has(option)))
-      .map(way => way.filter(need => need.topic != topic))
+fn after_choosing(take demands: List<Demand>, topic: Size, option: Size) -> List<Demand>? {
+  for edit ways in demands {
+    ways.retain(way => way.all(need => need.topic != topic or need.options.has(option)))
     if ways.is_empty() { return none }
-    if not ways.any(way => way.is_empty()) { left.push(ways) }
+    for edit way in ways { way.retain(need => need.topic != topic) }
   }
 
-  left
+  demands.retain(ways => not ways.any(way => way.is_empty()))
+  demands
 }
 
 // Splits the demands so that no topic is in two groups, and keeps their order within each.
