@@ -69,7 +69,7 @@ def tangle(topics, protection_count, combination_count, at_least):
     return rules, combinations
 
 
-def check(topic_count, document_count, protection_count, combination_count, has_conflict=False):
+def check(topic_count, document_count, protection_count, combination_count, has_conflict=False, days=(10, 31, 62)):
     topics = [f"topic {n}" for n in range(topic_count)]
     rules, combinations = tangle(topics, protection_count, combination_count, at_least)
     if has_conflict:
@@ -82,7 +82,7 @@ def check(topic_count, document_count, protection_count, combination_count, has_
         {
             "name": str(n),
             "kind": "schedule" if n else "main_agreement",
-            "terms": {topic: {"period": {"days": rng.choice([10, 31, 62])}} for topic in topics},
+            "terms": {topic: {"period": {"days": rng.choice(days)}} for topic in topics},
         }
         for n in range(document_count)
     ]
@@ -135,3 +135,7 @@ check(topic_count=60, document_count=3, protection_count=120, combination_count=
 
 check_rounding(topic_count=60, protection_count=120, combination_count=30)
 check_rounding(topic_count=5000, protection_count=500, combination_count=200)
+
+# Where every term is equally poor, the most changes tie.
+for days in (10, 31):
+    check(topic_count=60, document_count=1, protection_count=120, combination_count=30, days=[days])
