@@ -1165,3 +1165,13 @@ test "where both terms change, a tie gives the earlier rule the nearer one" with
     )
   })
 }
+
+test "a lower cap escapes a combination through a fallback that only partly overlaps"
+    with scenarios {
+  ranged: (Text, Text) = (`{"amount": 250000}`, `{"amount": 250000}, "at_most": {"amount": 400000}`)
+  a_year: (Text, Text) = (`"months_of_fees": 6`, `"months_of_fees": 12`)
+  with_tool(() => {
+    expect run_on_caps("review", [ranged], []).exit_code == 0
+    expect run_on_caps("review", [ranged], [a_year]).exit_code == 1
+  })
+}
