@@ -183,4 +183,8 @@ The proofs are about the library's answers, whenever it gives one, and the comma
 - Reading and writing JSON, which playbooks, deals and stances are refused, and that an error names its topic.
 - The rest of the command, with its options, report, messages and other exit codes, and the steps above for using the library.
 
-**Speed.** 5,000 topics in 20 documents take about half a second. Finding the nearest counterproposal is NP-hard, though, and has no time limit, and the verdict waits for it. If no term is a preferred one, 60 topics that are tied together by 120 protections and 30 combinations take under half a second, whether or not some rules conflict. 100 such topics take up to 10 s, 150 take up to a minute, and 300 can take far longer. A stance can add a second search. With one on 30 of those 60 topics, deadlocked or not, a review still took under half a second. Where every term is equally poor, the slowest of 2,800 such reviews took 5 s. Rounding adds a smaller search, which took under 0.2 s on 60 or 100 tangled caps.
+**Speed.** 5,000 topics in 20 documents take about half a second. Finding the nearest counterproposal is NP-hard, though, and has no time limit, and the verdict waits for it. Its time depends on the fallbacks as much as on the number of topics.
+- With two fallbacks on each rule, and no term a preferred one, 60 topics that are tied together by 120 protections and 30 combinations take under half a second, whether or not some rules conflict. 100 such topics take up to 10 s, 150 can take a minute or more, and 300 far longer.
+- More fallbacks take much longer. Only 20 failing caps, each with six fallbacks that need two protections, can take 2 to 10 seconds, and some such playbooks have taken over a minute.
+- A stance can add a second search. With one on 30 of those 60 topics, deadlocked or not, a review still took under half a second. Where every term is equally poor, 960 such reviews took about that on average, but 21 took over 3 s, and the slowest 10 s.
+- Rounding adds a smaller search, which took under half a second on 60 or 100 tangled caps.
