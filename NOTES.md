@@ -1,8 +1,7 @@
 # Notes
 
 ## Open questions about the spec
-- **What should a cap become when its nearest round figure isn't acceptable?** "At least 246,400" is nearest to 246,000, which fails my own review, and a figure can round past the other side's limit too. Rules 6 and 9 outrank "nearest", so it takes the multiple on its other side, here 247,000, however far off that is. If that won't do either, it stays as it's offered without rounding.
-- **Does that go for a partial counterproposal?** It does, though rule 6 is only about complete ones. Otherwise it would ask for a cap that my playbook refuses, on a topic that it doesn't leave open.
+None.
 
 ## Rules that must always hold
 1. A term that has been overridden never satisfies the playbook.
@@ -36,14 +35,16 @@
 - Periods in hours, days and weeks convert exactly, with 24 hours to a day, and so do months and years. Any other comparison has to hold from every starting day, so 1 month is neither at least nor at most 30 days.
 - Business days are counted from the day after the notice. Months end on the notice's day of the month, or on the last day of a month that's too short.
 - A month of fees is a twelfth of the annual fees. Counts and percentages are whole numbers below 2^32, and money is from 0 to 2^63 - 1 cents.
-- A deal file needs exactly one main agreement, and each document needs exactly one place in the order of precedence.
+- A deal file needs exactly one main agreement, and each document needs exactly one place in the order of precedence. A deal that's built in code needn't have a main agreement.
 - A protection has to name another topic that has a rule.
 - Before any rounding, a counterproposal offers only the playbook's own figures, the stance's, a period's equivalent in days, or a disputing document's term. On a topic whose limits, mine and theirs together, use business days at both ends, it may also offer a period's equivalent in business days. On each topic, those that gain something are ranked by nearness, and "asks for the least" means the lowest total of those ranks. A period's nearness goes by the midpoint of its shortest and longest lengths. Moving a cap or a period is nearer than striking it.
 - With a stance, their figures are ranked along with mine, and fitting the stance counts as a gain. A figure that the stance rules out still counts in the ranks. Of two sets of changes that are as near, the one with fewer of their figures wins.
 - Rounding comes after the counterproposal is chosen, and touches only its caps. Each becomes the multiple that's nearest to its exact worth, and halfway goes up, even if that's 0.00. A cap stays as it's offered if it comes to unlimited, or if that multiple is too large for an amount.
+- If a cap's nearest round figure fails my review or their limits, it takes the multiple on its other side, however far off that is, so "at least 246,400" becomes 247,000. If that won't do either, it stays as it's offered. That goes for a partial counterproposal too.
+- The report shows only a rounded cap's round figure, however far that is from the exact one.
 - Round figures are judged together, with protections and combinations. Each cap tries the nearest multiple, then the one on its other side, and then the figure as offered, skipping any that the stance rules out. As few caps as possible give up their first try, and then as few as possible go on to a third. Where ways of rounding still tie, the topic that's earlier in `rules` keeps its earlier try.
 - In a deadlock, "If they moved" is the counterproposal that I'd get without a stance, unless other changes go against the stance on fewer topics. Like a partial counterproposal, it leaves a topic with no rule open.
-- A share of fees in a stance comes to 0.00 in a deal with no fees. That doesn't keep the deal from being judged.
+- In a deal with no fees, a share of them comes to 0.00, whether it's in the deal's own terms or in a stance. That doesn't keep the deal from being judged.
 - A stance's topics are checked even if the deal isn't judged. A document names a topic even where its term is struck or overridden.
 - A referral for a red line or a dispute still comes with a complete counterproposal, unless there's a deadlock. One for a topic with no rule comes with a partial one, if other terms need changing, and never strikes that topic.
 - If `counter`'s counterproposal is partial or there's none, its line for counsel says just that, and names no red line or dispute.

@@ -275,3 +275,13 @@ test "a share of no fees in a stance comes to nothing, and the deal is still jud
   theirs = Limits { cap: CapRange { at_most: :months_of_fees(12) } }
   expect review_with(draft, deal, [("cap", :within(theirs))]).assessment.referrals == referrals
 }
+
+test "the deal's own share of no fees is 0.00, and the deal is still judged" {
+  (range, verdict): (CapRange, Verdict) = each(
+    (CapRange { at_most: :amount(0) }, :sign),
+    (CapRange { at_least: :amount(0.01) }, :negotiate),
+  )
+  rules = Map<Text, Rule>.of_pairs([("cap", Rule { preferred: Limits { cap: range } })])
+  deal = Deal { ..deal_of([[document("Main", [("cap", months_of_fees(600))])]]), annual_fees: 0 }
+  expect review(Playbook.new(Draft { currency: "USD", rules }), deal).verdict == verdict
+}
