@@ -26,7 +26,7 @@ None.
 - The search for a counterproposal has no time limit, and never gives up or settles for one that isn't the nearest.
 - A period ends at the time of day that it began, and not at the close of its last day, so 3 days passes "at most 72 hours", and so does 1 business day with no holidays. Clock changes aren't allowed for.
 - Business days are Monday to Friday, with up to the playbook's `max_holidays` off.
-- Going further than a concession counts as making it, and so does meeting an earlier fallback that hides it. But where fallbacks only partly overlap, my order is trusted, so offering less can escape a forbidden combination. With fees of 500,000, and the fallbacks "250,000 to 400,000" and then "at least 12 months of fees", 6 months escapes one that names the second.
+- Going further than a concession counts as making it, and so does standing at an earlier fallback that hides it. But where fallbacks only partly overlap, my order is trusted, so offering less can escape a forbidden combination. With fees of 500,000, and the fallbacks "250,000 to 400,000" and then "at least 12 months of fees", 6 months escapes one that names the second.
 - A term stands at the best position whose limits it meets and whose protections are in force. If it lacks only a protection, it hasn't crossed a red line.
 - An end that rules nothing out still counts as set, so "at least 0.00" doesn't hide a later fallback of "at most 100,000".
 - A missing cap isn't read as an unlimited one. A missing or struck term meets only limits that say `absent`.

@@ -145,7 +145,7 @@ The proofs are about the library's answers, whenever it gives one, and the comma
   - It has no forbidden combination.
   - Every other topic that a document names is ignored.
 - A deal in another currency, or without the fees that the playbook needs, is referred with nothing judged and no counterproposal.
-- A deal is also referred for a dispute or a missing rule on a topic that isn't ignored, and for a term beyond a red line. A topic needs a rule if any document names it, even to strike it. Any other deal is referred only if the search found no counterproposal, or none that fits the stance.
+- A deal is also referred for a dispute or a missing rule on a topic that isn't ignored, and for a term beyond a red line. A rule counts as missing even if the topic ends up struck. Any other deal is referred only if the search found no counterproposal, or none that fits the stance.
 - A term escapes a forbidden combination only if it's preferred, or meets a fallback that's listed before the named one and before any that hides it.
 - If a cap's fallbacks each set only `at_least`, with no protections, then a cap at or below the named one never escapes, unless it's preferred. That holds in any order and at any fees. With other fallbacks, a lower cap can escape where a higher one doesn't.
 - If a deal with no fees is signed, the playbook allows a cap of 0.00 only where it would at any fees. A share of fees in the deal's own terms does count as 0.00.
@@ -167,7 +167,7 @@ The proofs are about the library's answers, whenever it gives one, and the comma
 - A playbook keeps its currency, rules, holidays and ignored topics, and each name in `never_together` means the fallback of that name.
 - Reading or writing a deal keeps its currency, fees, documents and order of precedence, including which documents rank equally.
 
-**Proved of the command:** unless it meets an error, either command exits with 3 exactly when the library refers the deal.
+**Proved of the command:** unless it meets an error, either command exits with 3 exactly when the review that it runs refers the deal. That both run the same review is only tested.
 
 **Checked on every call:** a complete counterproposal passes the same review, before and after rounding, and a verdict to negotiate comes with one. The changes under "If they moved" pass too, unless a missing rule leaves a topic open. If a check failed, the library would panic and give no answer. The search that finds the counterproposal isn't proved.
 
