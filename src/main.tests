@@ -2,29 +2,37 @@
 import io
 import json
 import server/scenarios { CommandResult, run_command }
+import ./samples { edited, example_book, example_deal, example_stance, fixed_sum_book }
 
-const book: [u8] = embed "../examples/playbook.json"
-const example_deal: [u8] = embed "../examples/deal.json"
-const example_stance: [u8] = embed "../examples/stance.json"
+// Runs a command, with any options, on a new machine that has this playbook. The deal is its
+// standard input.
+pub fn run_tool(
+  command: Str,
+  book: Str = example_book,
+  deal: Str = example_deal,
+  stance: Str? = none,
+) -> CommandResult {
+  var result = CommandResult { exit_code: 0 }
+  scenarios.run(main, autostart: false, files: [("book", book)], () => {
+    var arguments = "{command} book -"
+    if stance is some(entries) {
+      io.save("stance", entries)
+      arguments += " --stance stance"
+    }
 
-fn with_tool(scene: fn()) {
-  scenarios.run(main, autostart: false, files: [("book", text_of(book))], scene)
+    result = run_command(arguments, input: deal)
+  })
+
+  result
 }
 
-fn text_of(file: [u8]) -> Text { file.utf8() else panic("the examples are text") }
-
-fn edited(take text: Text, edits: [(Text, Text)]) -> Text {
-  for (from, to) in edits {
-    expect text.contains(from)
-    text = text.replace(from, to)
-  }
-
-  text
+fn with_tool(scene: fn()) {
+  scenarios.run(main, autostart: false, files: [("book", example_book)], scene)
 }
 
 // Runs a command on the example deal, after these replacements in its JSON.
 fn run_on(command: Str, edits: [(Text, Text)]) -> CommandResult {
-  run_command("{command} book -", input: edited(text_of(example_deal), edits))
+  run_command("{command} book -", input: edited(example_deal, edits))
 }
 
 test "the example deal needs negotiating" with scenarios {
@@ -159,7 +167,7 @@ test "counter exits with 3, and prints no deal, if it has nothing to propose" wi
     }
 
     // No breach notice is both at least 9 days and at most 5.
-    impossible = text_of(book).replace(`"at_most": {`, `"at_least": {"days": 9}, "at_most": {`)
+    impossible = example_book.replace(`"at_most": {`, `"at_least": {"days": 9}, "at_most": {`)
     expect run_with("counter", impossible) == refusal
     expect run_with("review", impossible).stdout
       .contains("For counsel:\n  no counterproposal was found that meets the whole playbook\n")
@@ -173,25 +181,16 @@ test "counter exits with 3, and prints no deal, if it has nothing to propose" wi
 }
 
 test "the report names the fallback that was reached, and allows for holidays" with scenarios {
-  later_fallbacks = text_of(book)
-    .replace(`"fallbacks": [`, `"fallbacks": [{"name": "other", "accepts": {"one_of": ["none"]}},`)
+  later_fallbacks = example_book.replace(
+    `"fallbacks": [`,
+    `"fallbacks": [{"name": "other", "accepts": {"one_of": ["none"]}},`,
+  )
   with_tool(() => {
     expect run_with("review", later_fallbacks) == run_on("review", [])
     expect run_on("review", [(`"hours": 72`, `"business_days": 1`)]).stdout
       .contains("Security Schedule: 1 business day (1 to 4 days)\n")
   })
 }
-
-// Which of the cap's two fallbacks asks for more depends on the deal's fees.
-const cap_book = `
-  {"currency": "USD", "rules": {
-    "liability_cap": {"preferred": {"cap": {"at_least": {"months_of_fees": 24}}}, "fallbacks": [
-      {"name": "fixed sum", "accepts": {"cap": {"at_least": {"amount": 250000}}}},
-      {"name": "one year", "accepts": {"cap": {"at_least": {"months_of_fees": 12}}}}]},
-    "breach_notice": {"preferred": {"period": {"at_most": {"hours": 48}}}, "fallbacks": [
-      {"name": "slow", "accepts": {"period": {"at_most": {"days": 5}}}}]}},
-  "never_together": [{"liability_cap": "one year", "breach_notice": "slow"}]}
-  `
 
 const cap_deal = `
   {"currency": "USD", "annual_fees": 500000, "precedence": [["MSA"]], "documents": [
@@ -205,7 +204,7 @@ fn run_on_caps(
   book_edits: [(Text, Text)],
   deal_edits: [(Text, Text)],
 ) -> CommandResult {
-  io.save("other", edited(cap_book, book_edits))
+  io.save("other", edited(fixed_sum_book, book_edits))
   run_command("{command} other -", input: edited(cap_deal, deal_edits))
 }
 
@@ -366,113 +365,6 @@ test "a name in the deal can't forge a line of the report" with scenarios {
   })
 }
 
-test "bad input exits with 2, and gives no verdict" with scenarios {
-  with_tool(() => {
-    expect run_on("review", [(`["Order Form"], `, "")]) == CommandResult {
-      exit_code: 2,
-      stderr: "playbook: in the deal: precedence leaves out \"Order Form\"\n",
-    }
-
-    expect run_with("review", text_of(book).replace(`: "capped", "breach`, `: "caped", "breach`))
-      == CommandResult {
-        exit_code: 2,
-        stderr: "playbook: in the playbook: \"data_breach_cap\" has no fallback named \"caped\"\n",
-      }
-
-    expect run_command("review missing -")
-      == CommandResult { exit_code: 2, stderr: "playbook: \"missing\": no such file or folder\n" }
-    expect run_command("review book").exit_code == 2
-  })
-}
-
-test "an error in a term names its topic, and its line if that isn't the first" with scenarios {
-  misspelled = edited(cap_deal, [("months_of_fees", "months_of_fes")])
-  place = "playbook: in the deal: \"documents[0].terms.liability_cap.cap.months_of_fes"
-  reason =
-    "its name must be amount, months_of_fees, percent_of_fees, greater_of, lesser_of or unlimited"
-  with_tool(() => {
-    expect run_command("review book -", input: misspelled.replace("\n", " "))
-      == CommandResult { exit_code: 2, stderr: "{place}\": {reason}\n" }
-    expect run_command("review book -", input: misspelled)
-      == CommandResult { exit_code: 2, stderr: "{place}, line 3\": {reason}\n" }
-  })
-}
-
-test "an error in a rule names its topic" with scenarios {
-  with_tool(() => {
-    expect run_on_caps("review", [(`"hours": 48`, `"hours": -1`)], []) == CommandResult {
-      exit_code: 2,
-      stderr: `playbook: in the playbook: "rules.breach_notice.preferred.period.at_most.hours, `
-        + "line 5\": must be 0 to 4294967295\n",
-    }
-
-    misspelled = `"name": "slow", "requires": {"liabilty_cap": {"absent": true}}`
-    expect run_on_caps("review", [(`"name": "slow"`, misspelled)], []) == CommandResult {
-      exit_code: 2,
-      stderr: `playbook: in the playbook: there's no rule for "liabilty_cap", which the fallback `
-        + "\"slow\" of \"breach_notice\" requires\n",
-    }
-  })
-}
-
-// These have a space between any two tokens, so that each token can be replaced.
-const spaced_term = `{ "cap" : { "greater_of" : [ { "amount" : 5 } , "unlimited" ] } }`
-
-const spaced_rule = `
-  { "preferred" : { "period" : { "at_least" : { "days" : 5 } } } , "red_line" : true ,
-    "fallbacks" : [ { "name" : "first" , "accepts" : { "absent" : true } } ,
-      { "name" : "second" , "accepts" : { "one_of" : [ "any" ] } ,
-        "requires" : { "breach_notice" : { "cap" : { "at_most" : "unlimited" } } } } ] }
-  `
-
-// Lists the ways to replace one token with a likely mistake, and still have JSON.
-fn mistakes_in(spaced: Str) -> List<Text> {
-  tokens = spaced.words().map(word => "{word}")
-  var texts = List<Text>()
-  for at in 0..tokens.size {
-    for mistake in [`"first"`, `"name"`, `"\ud800"`, "null", "false", "-1", "0.001", "[]"] {
-      var changed = copy tokens
-      changed[at] = mistake
-      text = changed.join(" ")
-      if json.find_error(text, false)?.cause != :not_json { texts.push(text) }
-    }
-  }
-
-  texts
-}
-
-test "any mistake in a term or a rule is one line that names its topic" with scenarios {
-  (written, topic) = each((`"audit"`, "audit"), (`"pr\u00e9avis de fin"`, "préavis de fin"))
-  with_tool(() => {
-    var results = List<CommandResult>()
-    for term in mistakes_in(spaced_term) {
-      results.push(run_on_caps("review", [], [(`"terms": {`, "\"terms\": \{{written}: {term},")]))
-    }
-
-    for rule in mistakes_in(spaced_rule) {
-      results.push(run_on_caps("review", [(`"rules": {`, "\"rules\": \{{written}: {rule},")], []))
-    }
-
-    errors = results.filter(result => result.stdout.is_empty())
-    expect errors.size >= 100
-    for error in errors {
-      expect error.exit_code == 2 and error.stderr.count("\n") == 1
-      expect error.stderr.contains(topic)
-    }
-  })
-}
-
-test "a damaged deal is reviewed or refused" (position: u16, new_byte: u8?) {
-  var damaged = copy example_deal
-  at = Int(position) % damaged.size
-  if new_byte is some(byte) { damaged[at] = byte } else { damaged.truncate(at) }
-
-  rules = playbook.read_playbook(book)
-  deal = playbook.read_deal(damaged) catch _ { return }
-  expect report.write(rules, deal, Stance.free(), playbook.review(rules, deal))
-    .starts_with("Verdict: ")
-}
-
 fn run_in_stance(command: Str, book_json: Str, deal_json: Str, stance_json: Str) -> CommandResult {
   io.save("other", book_json)
   io.save("stance", stance_json)
@@ -480,7 +372,7 @@ fn run_in_stance(command: Str, book_json: Str, deal_json: Str, stance_json: Str)
 }
 
 fn example_in_stance(command: Str, stance_json: Str) -> CommandResult {
-  run_in_stance(command, text_of(book), text_of(example_deal), stance_json)
+  run_in_stance(command, example_book, example_deal, stance_json)
 }
 
 test "the example's second round finds a way round the vendor's stance" with scenarios {
@@ -515,10 +407,10 @@ test "the example's second round finds a way round the vendor's stance" with sce
       termination_notice: 30 days
     `
   with_tool(() => {
-    expect example_in_stance("review", text_of(example_stance))
+    expect example_in_stance("review", example_stance)
       == CommandResult { exit_code: 1, stdout: expected + "\n" }
 
-    proposed = example_in_stance("counter", text_of(example_stance))
+    proposed = example_in_stance("counter", example_stance)
     expect proposed.exit_code == 0 and proposed.stderr.is_empty()
     expect run_command("review book - --stance stance", input: proposed.stdout).exit_code == 0
   })
@@ -727,22 +619,6 @@ test "a stance's unknown topic is an error, even in a deal that isn't judged" wi
         exit_code: 2,
         stderr: "playbook: in the stance: neither the playbook nor any document names \"goverming_law\"\n",
       }
-  })
-}
-
-test "any mistake in a stance's entry is one line that names its topic" with scenarios {
-  (written, topic) = each((`"audit"`, "audit"), (`"pr\u00e9avis de fin"`, "préavis de fin"))
-  deal = master_with("\{{written}: \"struck\"}")
-  limits = `{ "cap" : { "at_most" : { "amount" : 5 } } , "one_of" : [ "any" ] , "absent" : true }`
-  with_tool(() => {
-    errors = (mistakes_in(`"firm"`) + mistakes_in(limits))
-      .map(entry => run_in_stance("review", notice_book, deal, "\{{written}: {entry}}"))
-      .filter(result => result.stdout.is_empty())
-    expect errors.size >= 40
-    for error in errors {
-      expect error.exit_code == 2 and error.stderr.count("\n") == 1
-      expect error.stderr.contains(topic)
-    }
   })
 }
 
@@ -1173,5 +1049,13 @@ test "a lower cap escapes a combination through a fallback that only partly over
   with_tool(() => {
     expect run_on_caps("review", [ranged], []).exit_code == 0
     expect run_on_caps("review", [ranged], [a_year]).exit_code == 1
+  })
+}
+
+test "a missing file or operand exits with 2" with scenarios {
+  scenarios.run(main, autostart: false, files: [("book", example_book)], () => {
+    expect run_command("review missing -")
+      == CommandResult { exit_code: 2, stderr: "playbook: \"missing\": no such file or folder\n" }
+    expect run_command("review book").exit_code == 2
   })
 }
