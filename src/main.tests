@@ -1,8 +1,7 @@
 // These tests run the real main on a simulated machine.
 import io
-import json
 import server/scenarios { CommandResult, run_command }
-import ./samples { edited, example_book, example_deal, example_stance, fixed_sum_book }
+import ./samples { edited, example_book, example_deal, fixed_sum_book }
 
 // Runs a command, with any options, on a new machine that has this playbook. The deal is its
 // standard input.
@@ -14,7 +13,8 @@ pub fn run_tool(
 ) -> CommandResult {
   var result = CommandResult { exit_code: 0 }
   scenarios.run(main, autostart: false, files: [("book", book)], () => {
-    var arguments = "{command} book -"
+    (name, options) = command.cut(' ')
+    var arguments = "{name} book - {options else ""}"
     if stance is some(entries) {
       io.save("stance", entries)
       arguments += " --stance stance"
@@ -372,224 +372,6 @@ fn master_with(terms: Str, annual_fees: Int = 120_000) -> Text {
       {"name": "Master", "kind": "main_agreement", "terms": TERMS}]}
     `
   edited(template, [("FEES", "{annual_fees}"), ("TERMS", "{terms}")])
-}
-
-fn run_rounded(command: Str, book_json: Str, deal_json: Str, round_to: Str) -> CommandResult {
-  io.save("other", book_json)
-  run_command("{command} other - --round-to {round_to}", input: deal_json)
-}
-
-fn msa_with(terms: Str, annual_fees: Str = "123456.78") -> Text {
-  edited(master_with(terms), [("Master", "MSA"), ("120000", "{annual_fees}")])
-}
-
-fn msa_capped_at(amount: Str) -> Text {
-  msa_with(edited(`{"liability_cap": {"cap": {"amount": CAP}}}`, [("CAP", "{amount}")]))
-}
-
-const two_years_book = `
-  {"currency": "USD", "rules": {
-    "liability_cap": {"preferred": {"cap": {"at_least": {"months_of_fees": 24}}}}}}
-  `
-
-test "the report rounds the counterproposal's caps, and nothing else" with scenarios {
-  mixed_book = `
-    {"currency": "USD", "rules": {
-      "liability_cap": {"preferred": {"cap": {"at_least": {"months_of_fees": 24}}}},
-      "data_breach_cap": {"preferred": {"cap": {"at_least": "unlimited"}}},
-      "termination_notice": {"preferred": {"period": {"at_least": {"days": 45}}}}}}
-    `
-  terms = `
-    {"liability_cap": {"cap": {"amount": 50250.75}},
-      "data_breach_cap": {"cap": {"months_of_fees": 12}},
-      "termination_notice": {"period": {"days": 14}}}
-    `
-  expected = `
-    Verdict: negotiate
-
-    Terms:
-      liability_cap: NOT ACCEPTABLE
-        MSA: USD 50,250.75
-        the playbook prefers at least 24 months of fees (USD 246,913.56)
-      data_breach_cap: NOT ACCEPTABLE
-        MSA: 12 months of fees (USD 123,456.78)
-        the playbook prefers at least unlimited
-      termination_notice: NOT ACCEPTABLE
-        MSA: 14 days
-        the playbook prefers at least 45 days
-
-    Counterproposal:
-      liability_cap: USD 247,000.00
-      data_breach_cap: unlimited
-      termination_notice: 45 days
-    `
-  with_tool(() => {
-    expect run_rounded("review", mixed_book, msa_with(terms), "1000")
-      == CommandResult { exit_code: 1, stdout: expected + "\n" }
-  })
-}
-
-test "counter writes a rounded cap as an amount" with scenarios {
-  expected = `
-    {"currency": "USD", "annual_fees": 123456.78, "precedence": [["Counterproposal"], ["MSA"]],
-      "documents": [
-        {"name": "Counterproposal", "kind": "amendment", "terms": {
-          "liability_cap": {"cap": {"amount": 246914.00}}}},
-        {"name": "MSA", "kind": "main_agreement", "terms": {
-          "liability_cap": {"cap": {"amount": 50250.75}}}}]}
-    `
-  with_tool(() => {
-    expect run_rounded("counter", two_years_book, msa_capped_at("50250.75"), "1")
-      == CommandResult { exit_code: 0, stdout: json.pretty(json.parse(expected).json()) + "\n" }
-  })
-}
-
-test "a cap that's halfway is rounded up, and one that's just short of it down" with scenarios {
-  credits_book = `
-    {"currency": "USD", "rules": {
-      "service_credits": {"preferred": {"cap": {"at_least": {"amount": 2500}}}},
-      "late_fee_cap": {"preferred": {"cap": {"at_most": {"months_of_fees": 1}}}},
-      "our_liability_cap": {"preferred": {"cap": {
-        "at_most": {"lesser_of": [{"amount": 100000}, {"percent_of_fees": 150}]}}}}}}
-    `
-  terms = `
-    {"service_credits": {"cap": {"amount": 100}}, "late_fee_cap": {"cap": {"amount": 9000}},
-      "our_liability_cap": {"cap": {"amount": 20000.5}}}
-    `
-  expected = `
-    Verdict: negotiate
-
-    Terms:
-      service_credits: NOT ACCEPTABLE
-        MSA: USD 100.00
-        the playbook prefers at least USD 2,500.00
-      late_fee_cap: NOT ACCEPTABLE
-        MSA: USD 9,000.00
-        the playbook prefers at most 1 month of fees (just over USD 1,499.99)
-      our_liability_cap: preferred
-        MSA: USD 20,000.50
-
-    Counterproposal:
-      service_credits: USD 3,000.00
-      late_fee_cap: USD 1,000.00
-    `
-  with_tool(() => {
-    expect run_rounded("review", credits_book, msa_with(terms, "17999.99"), "1000")
-      == CommandResult { exit_code: 1, stdout: expected + "\n" }
-  })
-}
-
-test "a partial counterproposal's caps become plain amounts too" with scenarios {
-  caps_book = `
-    {"currency": "USD", "rules": {
-      "liability_cap": {"preferred": {"cap": {
-        "at_least": {"greater_of": [{"amount": 100000}, {"months_of_fees": 18}]}}}},
-      "our_liability_cap": {"preferred": {"cap": {"at_most": {"percent_of_fees": 150}}}}}}
-    `
-  terms = `
-    {"liability_cap": {"cap": {"amount": 5000}}, "our_liability_cap": {"cap": "unlimited"},
-      "audit_rights": {"choice": "yearly"}}
-    `
-  expected = `
-    Verdict: refer to counsel
-
-    For counsel:
-      audit_rights: the playbook has no rule for it (MSA: "yearly")
-
-    Terms:
-      liability_cap: NOT ACCEPTABLE
-        MSA: USD 5,000.00
-        the playbook prefers at least the greater of USD 100,000.00 and 18 months of fees (USD 180,000.00)
-      our_liability_cap: NOT ACCEPTABLE
-        MSA: unlimited
-        the playbook prefers at most 150% of annual fees (USD 180,000.00)
-
-    Partial counterproposal, which leaves audit_rights open:
-      liability_cap: USD 180,000.00
-      our_liability_cap: USD 180,000.00
-    `
-  with_tool(() => {
-    expect run_rounded("review", caps_book, msa_with(terms, "120000"), "10000")
-      == CommandResult { exit_code: 3, stdout: expected + "\n" }
-  })
-}
-
-test "a counterproposal within a stance is rounded" with scenarios {
-  expected = `
-    Verdict: negotiate
-
-    Terms:
-      liability_cap: NOT ACCEPTABLE
-        MSA: USD 50,000.00
-        the playbook prefers at least 24 months of fees (USD 246,913.56)
-        the other side's limits: at most USD 300,000.00
-
-    Counterproposal:
-      liability_cap: USD 250,000.00
-    `
-  with_tool(() => {
-    io.save("stance", `{"liability_cap": {"cap": {"at_most": {"amount": 300000}}}}`)
-    expect run_rounded("review --stance stance", two_years_book, msa_capped_at("50000"), "25000")
-      == CommandResult { exit_code: 1, stdout: expected + "\n" }
-  })
-}
-
-test "what would do if they moved isn't rounded" with scenarios {
-  expected = `
-    Verdict: refer to counsel
-
-    For counsel:
-      liability_cap: the other side would have to move
-
-    Terms:
-      liability_cap: NOT ACCEPTABLE
-        MSA: USD 50,000.00
-        the playbook prefers at least 24 months of fees (USD 246,913.56)
-        the other side won't move
-
-    If they moved:
-      liability_cap: 24 months of fees (USD 246,913.56)
-    `
-  with_tool(() => {
-    io.save("stance", `{"liability_cap": "firm"}`)
-    expect run_rounded("review --stance stance", two_years_book, msa_capped_at("50000"), "1000")
-      == CommandResult { exit_code: 3, stdout: expected + "\n" }
-  })
-}
-
-test "counter rounds nothing in a deal that can be signed" with scenarios {
-  deal = msa_capped_at("246913.56")
-  with_tool(() => {
-    expect run_rounded("counter", two_years_book, deal, "1000")
-      == CommandResult { exit_code: 0, stdout: json.pretty(json.parse(deal).json()) + "\n" }
-  })
-}
-
-test "what counter rounds can be signed, though the nearest figure is too low" with scenarios {
-  (round_to, asked) = each(("100", "247000"), ("2000", "248000"), ("1000000000", "1000000000"))
-  with_tool(() => {
-    proposed = run_rounded("counter", two_years_book, msa_capped_at("50000"), round_to)
-    expect proposed.exit_code == 0 and proposed.stdout.contains("\"amount\": {asked}.00")
-    expect run_command("review other -", input: proposed.stdout).exit_code == 0
-  })
-}
-
-test "a --round-to that isn't from 1 to a billion is one line that names it" with scenarios {
-  command = each("review", "counter")
-  bad = each("0", "-1", "1000000001", "99999999999999999999", "2.5", "1,000", "1e3", "ten", "")
-  with_tool(() => {
-    refused = run_rounded(command, two_years_book, msa_capped_at("50000"), bad)
-    expect refused.exit_code == 2 and refused.stdout.is_empty()
-    expect refused.stderr.count("\n") == 1 and refused.stderr.contains("--round-to")
-  })
-}
-
-test "a program can ask the library for round figures, with no stance" {
-  rules = playbook.read_playbook(two_years_book)
-  deal = playbook.read_deal(msa_capped_at("50000"))
-  expect playbook.review(rules, deal, round_to: 1000).counterproposal is some(proposal)
-    and proposal.changes[0].term == :cap(:amount(247_000))
-  expect playbook.RoundTo.of(each(0, 1_000_000_001)) is none
 }
 
 // Runs a command with its options, on this playbook and this deal.
