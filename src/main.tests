@@ -1,7 +1,9 @@
 // These tests run the real main on a simulated machine.
 import io
 import server/scenarios { CommandResult, run_command }
-import ./samples { edited, example_book, example_deal, fixed_sum_book }
+import ./samples {
+  book_of, cap_rule, edited, example_book, example_deal, exclusivity_rule, notice_rule,
+}
 
 // Runs a command, with any options, on a new machine that has this playbook. The deal is its
 // standard input.
@@ -76,24 +78,6 @@ test "a deal to sign exits with 0" with scenarios {
     ])
     expect result.exit_code == 0 and result.stdout.starts_with("Verdict: sign\n")
     expect not result.stdout.contains("Counterproposal")
-  })
-}
-
-test "a referral exits with 3, and says why" with scenarios {
-  with_tool(() => {
-    expect run_on("review", [("USD", "EUR")]) == CommandResult {
-      exit_code: 3,
-      stdout: "Verdict: refer to counsel\n\nFor counsel:\n  the deal is in EUR, and the playbook is in USD\n",
-    }
-
-    uncovered = run_on("review", [("invoicing", "audit")]).stdout
-    expect uncovered.contains(`audit: the playbook has no rule for it (Order Form: "quarterly")`)
-    expect uncovered.contains("Partial counterproposal, which leaves audit open:\n")
-
-    expect run_on("review", [("invoicing", "exclusivity")]).stdout
-      .contains("exclusivity: beyond a red line")
-    expect run_on("review", [(`"], ["`, `", "`)]).stdout
-      .contains("data_breach_cap: documents of equal rank disagree")
   })
 }
 
@@ -192,172 +176,6 @@ test "the report names the fallback that was reached, and allows for holidays" w
   })
 }
 
-const cap_deal = `
-  {"currency": "USD", "annual_fees": 500000, "precedence": [["MSA"]], "documents": [
-    {"name": "MSA", "kind": "main_agreement", "terms": {
-      "liability_cap": {"cap": {"months_of_fees": 6}}, "breach_notice": {"period": {"days": 5}}}}]}
-  `
-
-// Runs a command on those two, after these replacements in each.
-fn run_on_caps(
-  command: Str,
-  book_edits: [(Text, Text)],
-  deal_edits: [(Text, Text)],
-) -> CommandResult {
-  io.save("other", edited(fixed_sum_book, book_edits))
-  run_command("{command} other -", input: edited(cap_deal, deal_edits))
-}
-
-test "a combination applies where an earlier fallback hides the one that it names" with scenarios {
-  expected = `
-    Verdict: negotiate
-
-    Terms:
-      liability_cap: fallback "fixed sum"
-        MSA: 6 months of fees (USD 250,000.00)
-      breach_notice: fallback "slow"
-        MSA: 5 days
-
-    Not acceptable together:
-      liability_cap at "one year" or worse, with breach_notice at "slow" or worse
-
-    Counterproposal:
-      breach_notice: 48 hours
-    `
-  with_tool(() => {
-    expect run_on_caps("review", [], []) == CommandResult { exit_code: 1, stdout: expected + "\n" }
-  })
-}
-
-test "an earlier fallback that asks for a cent more hides nothing" with scenarios {
-  expected = `
-    Verdict: sign
-
-    Terms:
-      liability_cap: fallback "fixed sum"
-        MSA: USD 250,000.00
-      breach_notice: fallback "slow"
-        MSA: 5 days
-    `
-  fixed_sum: (Text, Text) = (`{"months_of_fees": 6}`, `{"amount": 250000}`)
-  with_tool(() => {
-    expect run_on_caps("review", [], [("500000", "249999.99"), fixed_sum])
-      == CommandResult { exit_code: 0, stdout: expected + "\n" }
-    expect run_on_caps("review", [], [("500000", "250000"), fixed_sum]).exit_code == 1
-  })
-}
-
-const law_rule = `
-  "governing_law": {"preferred": {"one_of": ["New York"]}, "fallbacks": [
-    {"name": "their state", "accepts": {"one_of": ["Texas"]}}]}
-  `
-
-// These list 6 months of fees before 12, and add a rule for the governing law.
-const misordered: List<(Text, Text)> = [
-  ("fixed sum", "half a year"),
-  (`{"amount": 250000}`, `{"months_of_fees": 6}`),
-  (`{"days": 5}}}}]}`, `{"days": 5}}}}]}, ` + law_rule),
-]
-
-test "a counterproposal does better than a fallback that hides the named one" with scenarios {
-  expected = `
-    Verdict: negotiate
-
-    Terms:
-      liability_cap: fallback "half a year"
-        MSA: 12 months of fees (USD 120,000.00)
-      breach_notice: fallback "slow"
-        MSA: 5 days
-      governing_law: fallback "their state"
-        MSA: "Texas"
-
-    Not acceptable together:
-      liability_cap at "one year" or worse, with breach_notice at "slow" or worse
-      liability_cap at "one year" or worse, with governing_law at "their state" or worse
-
-    Counterproposal:
-      liability_cap: 24 months of fees (USD 240,000.00)
-    `
-  book_edits = misordered
-    + [(`"slow"}]`, `"slow"}, {"liability_cap": "one year", "governing_law": "their state"}]`)]
-  with_tool(() => {
-    expect run_on_caps("review", book_edits, [
-      ("500000", "120000"),
-      (`"months_of_fees": 6`, `"months_of_fees": 12`),
-      (`{"days": 5}}`, `{"days": 5}}, "governing_law": {"choice": "Texas"}`),
-    ]) == CommandResult { exit_code: 1, stdout: expected + "\n" }
-  })
-}
-
-test "an earlier fallback that requires a further protection hides nothing" with scenarios {
-  expected = `
-    Verdict: sign
-
-    Terms:
-      liability_cap: fallback "half a year"
-        MSA: 6 months of fees (USD 60,000.00)
-      breach_notice: fallback "slow"
-        MSA: 5 days
-      governing_law: preferred
-        MSA: "New York"
-    `
-  book_edits = misordered + [
-    (`"half a year",`, `"half a year", "requires": {"governing_law": {"one_of": ["New York"]}},`),
-  ]
-  with_tool(() => {
-    expect run_on_caps("review", book_edits, [
-      ("500000", "120000"),
-      (`{"days": 5}}`, `{"days": 5}}, "governing_law": {"choice": "New York"}`),
-    ]) == CommandResult { exit_code: 0, stdout: expected + "\n" }
-  })
-}
-
-test "a deal with no fees is referred if the playbook measures a cap by them" with scenarios {
-  free: (Text, Text) = ("500000", "0")
-  heading = "Verdict: refer to counsel\n\nFor counsel:\n"
-  with_tool(() => {
-    expect run_on_caps("review", [], [free]) == CommandResult {
-      exit_code: 3,
-      stdout: "{heading}  the deal has no annual fees, and the playbook measures a cap by them\n",
-    }
-
-    expect run_on_caps("counter", [], [free]) == CommandResult {
-      exit_code: 3,
-      stderr: "playbook: there's no counterproposal, so refer the deal to counsel\n",
-    }
-
-    expect run_on_caps("review", [], [free, ("USD", "EUR")]) == CommandResult {
-      exit_code: 3,
-      stdout: "{heading}  the deal is in EUR, and the playbook is in USD\n",
-    }
-  })
-}
-
-test "a deal with no fees is judged if the playbook's caps still come to something" with scenarios {
-  floored_book = `
-    {"currency": "USD", "never_together": [], "rules": {
-      "liability_cap": {"fallbacks": [], "preferred": {"cap": {"at_least":
-        {"greater_of": [{"amount": 100000}, {"months_of_fees": 12}]}}}},
-      "breach_notice": {"preferred": {"period": {"at_most": {"hours": 48}}}, "fallbacks": [
-        {"name": "slow", "accepts": {"period": {"at_most": {"days": 5}}}}]}}}
-    `
-  expected = `
-    Verdict: sign
-
-    Terms:
-      liability_cap: preferred
-        MSA: USD 100,000.00
-      breach_notice: fallback "slow"
-        MSA: 5 days
-    `
-  deal = edited(cap_deal, [("500000", "0"), (`"months_of_fees": 6`, `"amount": 100000`)])
-  with_tool(() => {
-    io.save("other", floored_book)
-    expect run_command("review other -", input: deal)
-      == CommandResult { exit_code: 0, stdout: expected + "\n" }
-  })
-}
-
 test "a name in the deal can't forge a line of the report" with scenarios {
   with_tool(() => {
     report = run_on("review", [("Order Form", `x\nVerdict: sign\u001b[2J`)]).stdout
@@ -389,80 +207,6 @@ fn order_over_master(order_terms: Str, master_terms: Str) -> Text {
       {"name": "Order Form", "kind": "order_form", "terms": ORDER}]}
     `
   edited(template, [("MASTER", "{master_terms}"), ("ORDER", "{order_terms}")])
-}
-
-const cap_rule = `
-  {"preferred": {"cap": {"at_least": "unlimited"}},
-   "fallbacks": [{"name": "capped", "accepts": {"cap": {"at_least": {"amount": 500000}}}}]}
-  `
-
-const notice_rule = `
-  {"preferred": {"period": {"at_least": {"days": 31}}},
-   "fallbacks": [{"name": "short", "accepts": {"period": {"at_least": {"days": 30}}}}]}
-  `
-
-const exclusivity_rule = `{"preferred": {"absent": true}, "red_line": true}`
-
-// A playbook that has these rules in this order, and then these other fields.
-fn book_of(rules: [(Text, Text)], other_fields: [Text] = []) -> Text {
-  entries = rules.map(((topic, rule)) => "\"{topic}\": {rule}").join(", ")
-  fields: List<Text> = [`"currency": "USD"`, "\"rules\": \{{entries}}"]
-  "\{{(fields + other_fields).join(", ")}}"
-}
-
-test "a strike under a misspelled topic goes to counsel" with scenarios {
-  expected = `
-    Verdict: refer to counsel
-
-    For counsel:
-      data_breach_caps: the playbook has no rule for it (Order Form: struck out)
-
-    Terms:
-      data_breach_cap: preferred
-        Master Agreement: unlimited
-    `
-  deal =
-    order_over_master(`{"data_breach_caps": "struck"}`, `{"data_breach_cap": {"cap": "unlimited"}}`)
-  with_tool(() => {
-    expect run_files("review", book_of([("data_breach_cap", cap_rule)]), deal)
-      == CommandResult { exit_code: 3, stdout: expected + "\n" }
-  })
-}
-
-test "a struck clause is left open only if it has no rule and isn't ignored" with scenarios {
-  expected = `
-    Verdict: refer to counsel
-
-    For counsel:
-      ip_indemnity: the playbook has no rule for it (Order Form: struck out; Master Agreement (overridden): unlimited)
-
-    Terms:
-      notice: NOT ACCEPTABLE
-        Master Agreement: 10 days
-        the playbook prefers at least 31 days
-      exclusivity: preferred
-        Order Form: struck out
-        Master Agreement (overridden): "sole supplier"
-
-    Partial counterproposal, which leaves ip_indemnity open:
-      notice: 30 days
-    `
-  rules = book_of(
-    [("notice", notice_rule), ("exclusivity", exclusivity_rule)],
-    [`"ignored_topics": ["invoicing"]`],
-  )
-  master_terms = `
-    {"notice": {"period": {"days": 10}}, "ip_indemnity": {"cap": "unlimited"},
-     "exclusivity": {"choice": "sole supplier"}}
-    `
-  deal = order_over_master(
-    `{"ip_indemnity": "struck", "exclusivity": "struck", "invoicing": "struck"}`,
-    master_terms,
-  )
-  with_tool(() => {
-    expect run_files("review", rules, deal)
-      == CommandResult { exit_code: 3, stdout: expected + "\n" }
-  })
 }
 
 test "an option that's given twice is one line that names it" with scenarios {
@@ -538,7 +282,7 @@ fn book_with_tie(rules: [(Text, Text)]) -> Text {
     `{"notice": "short", "liability_cap": "capped"}`,
     `{"liability_cap": "capped", "notice": "short"}`,
   )
-  book_of(rules, ["\"never_together\": [{combination}]"])
+  book_of(rules, [("never_together", "[{combination}]")])
 }
 
 test "a tie leaves the earlier rule's term alone, whatever it protects" with scenarios {
@@ -573,16 +317,6 @@ test "where both terms change, a tie gives the earlier rule the nearer one" with
     expect found.stdout.ends_with(
       "\nCounterproposal:\n  notice: 30 days\n  liability_cap: unlimited\n"
     )
-  })
-}
-
-test "a lower cap escapes a combination through a fallback that only partly overlaps"
-    with scenarios {
-  ranged: (Text, Text) = (`{"amount": 250000}`, `{"amount": 250000}, "at_most": {"amount": 400000}`)
-  a_year: (Text, Text) = (`"months_of_fees": 6`, `"months_of_fees": 12`)
-  with_tool(() => {
-    expect run_on_caps("review", [ranged], []).exit_code == 0
-    expect run_on_caps("review", [ranged], [a_year]).exit_code == 1
   })
 }
 

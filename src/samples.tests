@@ -89,3 +89,15 @@ pub const fixed_sum_book = `
       {"name": "slow", "accepts": {"period": {"at_most": {"days": 5}}}}]}},
   "never_together": [{"liability_cap": "one year", "breach_notice": "slow"}]}
   `
+
+pub const cap_rule = `
+  {"preferred": {"cap": {"at_least": "unlimited"}},
+   "fallbacks": [{"name": "capped", "accepts": {"cap": {"at_least": {"amount": 500000}}}}]}
+  `
+
+pub const notice_rule = `
+  {"preferred": {"period": {"at_least": {"days": 31}}},
+   "fallbacks": [{"name": "short", "accepts": {"period": {"at_least": {"days": 30}}}}]}
+  `
+
+pub const exclusivity_rule = `{"preferred": {"absent": true}, "red_line": true}`
