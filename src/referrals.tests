@@ -1,7 +1,7 @@
 // The deals that `review` refers to counsel, and the reasons that it gives.
 
 import server/scenarios { CommandResult }
-import ./main { run_tool }
+import ./main { nothing_proposed, run_tool }
 import ./samples {
   amount, book_of, cap_rule, choice, days, deal_of, edited, example_deal, exclusivity_rule,
   fixed_sum_book, months_of_fees, msa, notice_rule, order_form, struck, unlimited,
@@ -32,10 +32,7 @@ test "a deal with no fees is referred if the playbook measures a cap by them" wi
     stdout: "{heading}  the deal has no annual fees, and the playbook measures a cap by them\n",
   }
 
-  expect run_tool("counter", fixed_sum_book, free) == CommandResult {
-    exit_code: 3,
-    stderr: "playbook: there's no counterproposal, so refer the deal to counsel\n",
-  }
+  expect run_tool("counter", fixed_sum_book, free) == nothing_proposed
 
   in_euros = deal_of([[agreement]], annual_fees: "0", currency: "EUR")
   expect run_tool("review", fixed_sum_book, in_euros) == CommandResult {

@@ -2,7 +2,7 @@
 
 import json
 import server/scenarios { CommandResult }
-import ./main { run_tool }
+import ./main { nothing_proposed, run_tool }
 import ./samples { amount, choice, days, deal_of, example_stance, months_of_fees, msa, order_form }
 
 test "the example's second round finds a way round the vendor's stance" with scenarios {
@@ -210,10 +210,7 @@ test "a partial counterproposal settles a dispute by the document that fits" wit
 
 test "counter prints no deal if a firm term has to stay missing" with scenarios {
   deal = deal_of([[msa([("termination_notice", days(60))])]])
-  expect run_tool("counter", notice_book, deal, `{"governing_law": "firm"}`) == CommandResult {
-    exit_code: 3,
-    stderr: "playbook: there's no counterproposal, so refer the deal to counsel\n",
-  }
+  expect run_tool("counter", notice_book, deal, `{"governing_law": "firm"}`) == nothing_proposed
 }
 
 test "a stance's unknown topic is an error, even in a deal that isn't judged" with scenarios {
