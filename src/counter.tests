@@ -1,11 +1,11 @@
 // The deal that `counter` prints, its exit code, and its line for counsel.
 
 import playbook
-import server/scenarios
+import server/scenarios { CommandResult }
 import ./main { nothing_proposed, run_tool }
 import ./samples {
-  Edit, book_of, choice, days, deal_of, edited, example_book, example_deal, exclusivity_rule, msa,
-  notice_rule, order_form, struck,
+  Document, Edit, amendment, as_printed, book_of, choice, days, deal_of, edited, example_book,
+  example_deal, exclusivity_rule, msa, notice_rule, order_form, struck,
 }
 
 test "a complete counterproposal passes the same review, and needs no other" with scenarios {
@@ -40,11 +40,14 @@ test "a partial counterproposal leaves a dispute for counsel" with scenarios {
 
 test "a partial counterproposal says only that, though it mends a red line" with scenarios {
   rules = book_of([("exclusivity", exclusivity_rule)])
-  deal = deal_of([[msa([("exclusivity", choice("sole supplier")), ("audit", struck)])]])
-  proposed = run_tool("counter", rules, deal)
-  expect proposed.exit_code == 3
-  expect proposed.stderr
-    == "playbook: the counterproposal is partial, so refer the rest to counsel\n"
+  agreement =
+    msa([("exclusivity", choice("sole supplier")), ("audit", each(struck, choice("yearly")))])
+  mended = amendment("Counterproposal", [("exclusivity", struck)])
+  expect run_tool("counter", rules, deal_of([[agreement]])) == CommandResult {
+    exit_code: 3,
+    stdout: as_printed(deal_of([[mended], [agreement]], "120000.00")),
+    stderr: "playbook: the counterproposal is partial, so refer the rest to counsel\n",
+  }
 }
 
 test "counter exits with 3, and prints no deal, if it has nothing to propose" with scenarios {
@@ -109,4 +112,16 @@ test "counter names every topic for counsel in one line, whatever its name" with
   for number in 0..topics.size {
     expect proposed.stderr.contains("\"clause\\x0a{number}\" is beyond a red line")
   }
+}
+
+test "a second counterproposal goes above the reply to the first" with scenarios {
+  book = book_of([("notice", `{"preferred": {"period": {"at_least": {"days": 30}}}}`)])
+  ranks: List<List<Document>> = [
+    [amendment("Reply", [("notice", days(20))])],
+    [amendment("Counterproposal", [("notice", days(30))])],
+    [msa([("notice", days(10))])],
+  ]
+  second: List<List<Document>> = [[amendment("Counterproposal 2", [("notice", days(30))])]]
+  expect run_tool("counter", book, deal_of(ranks))
+    == CommandResult { exit_code: 0, stdout: as_printed(deal_of(second + ranks, "120000.00")) }
 }

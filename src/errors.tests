@@ -6,7 +6,7 @@ import server/scenarios { CommandResult }
 import ./main { run_tool }
 import ./report
 import ./samples {
-  days, deal_of, edited, example_book, example_deal, fixed_sum_book, msa, object, struck,
+  book_of, days, deal_of, edited, example_book, example_deal, fixed_sum_book, msa, object, struck,
 }
 
 test "bad input exits with 2, and gives no verdict" with scenarios {
@@ -53,6 +53,14 @@ test "an error in a rule names its topic" with scenarios {
       stderr: `playbook: in the playbook: there's no rule for "liabilty_cap", which the fallback `
         + "\"slow\" of \"breach_notice\" requires\n",
     }
+}
+
+test "an error in a stance names its topic, even in a deal that isn't judged" with scenarios {
+  book = book_of([("cure_period", `{"preferred": {"period": {"at_least": {"days": 30}}}}`)])
+  deal = deal_of([[msa([("cure_period", days(10))])]], currency: "EUR")
+  refused = run_tool("review", book, deal, `{"cure_period": {"period": {"at_most": {"dayz": 20}}}}`)
+  expect refused.exit_code == 2 and refused.stdout.is_empty()
+  expect refused.stderr.starts_with(`playbook: in the stance: "cure_period`)
 }
 
 // These have a space between any two tokens, so that each token can be replaced.

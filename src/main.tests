@@ -53,8 +53,11 @@ test "an option that's given twice is one line that names it" with scenarios {
 
 test "a missing file or operand exits with 2" with scenarios {
   scenarios.run(main, autostart: false, files: [("book", example_book)], () => {
-    expect run_command("review missing -")
-      == CommandResult { exit_code: 2, stderr: "playbook: \"missing\": no such file or folder\n" }
+    for operands in ["missing -", "book missing", "book - --stance missing"] {
+      expect run_command("review {operands}", input: example_deal)
+        == CommandResult { exit_code: 2, stderr: "playbook: \"missing\": no such file or folder\n" }
+    }
+
     expect run_command("review book").exit_code == 2
   })
 }

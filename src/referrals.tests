@@ -114,3 +114,31 @@ test "a struck clause is left open only if it has no rule and isn't ignored" wit
   ])
   expect run_tool("review", rules, deal) == CommandResult { exit_code: 3, stdout: expected + "\n" }
 }
+
+test "a deal that no counterproposal mends is referred, and its terms are still judged"
+    with scenarios {
+  book = `
+    {"currency": "USD", "max_holidays": 1, "rules": {
+      "deposit": {"preferred": {"cap": {
+        "at_least": {"months_of_fees": 1}, "at_most": {"amount": 5000}}}},
+      "breach_notice": {"preferred": {"period": {"at_most": {"hours": 72}}}}}}
+    `
+  agreement =
+    msa([("deposit", amount("5000")), ("breach_notice", `{"period": {"business_days": 1}}`)])
+  expected = `
+    Verdict: refer to counsel
+
+    For counsel:
+      no counterproposal was found that meets the whole playbook
+
+    Terms:
+      deposit: NOT ACCEPTABLE
+        MSA: USD 5,000.00
+        the playbook prefers at least 1 month of fees (USD 10,000.00) and at most USD 5,000.00
+      breach_notice: NOT ACCEPTABLE
+        MSA: 1 business day (1 to 4 days)
+        the playbook prefers at most 72 hours
+    `
+  expect run_tool("review", book, deal_of([[agreement]]))
+    == CommandResult { exit_code: 3, stdout: expected + "\n" }
+}

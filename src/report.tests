@@ -51,14 +51,14 @@ test "the report names the fallback that was reached, and allows for holidays" w
     `"fallbacks": [{"name": "other", "accepts": {"one_of": ["none"]}},`,
   )
   expect run_tool("review", later_fallbacks) == run_tool("review")
-  expect run_tool("review", deal: edited(example_deal, [
-    (`"hours": 72`, `"business_days": 1`),
-  ])).stdout.contains("Security Schedule: 1 business day (1 to 4 days)\n")
+
+  deal = edited(example_deal, [(`"hours": 72`, `"business_days": 1`)])
+  expect run_tool("review", deal: deal).stdout
+    .contains("Security Schedule: 1 business day (1 to 4 days)\n")
 }
 
 test "a name in the deal can't forge a line of the report" with scenarios {
-  report = run_tool("review", deal: edited(example_deal, [
-    ("Order Form", `x\nVerdict: sign\u001b[2J`),
-  ])).stdout
+  deal = edited(example_deal, [("Order Form", `x\nVerdict: sign\u001b[2J`)])
+  report = run_tool("review", deal: deal).stdout
   expect report.count("\nVerdict") == 0 and not report.contains("\u{1b}")
 }

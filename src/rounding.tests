@@ -1,10 +1,11 @@
 // Both commands with --round-to.
 
-import json
 import playbook
 import server/scenarios { CommandResult }
 import ./main { run_tool }
-import ./samples { amount, choice, days, deal_of, months_of_fees, msa, unlimited }
+import ./samples {
+  amount, as_printed, book_of, choice, days, deal_of, months_of_fees, msa, unlimited,
+}
 
 // Two years of these come to 246,913.56.
 const odd_fees = "123456.78"
@@ -63,7 +64,7 @@ test "counter writes a rounded cap as an amount" with scenarios {
           "liability_cap": {"cap": {"amount": 50250.75}}}}]}
     `
   expect run_tool("counter --round-to 1", two_years_book, capped_at("50250.75"))
-    == CommandResult { exit_code: 0, stdout: json.pretty(json.parse(expected).json()) + "\n" }
+    == CommandResult { exit_code: 0, stdout: as_printed(expected) }
 }
 
 test "a cap that's halfway is rounded up, and one that's just short of it down" with scenarios {
@@ -176,7 +177,7 @@ test "what would do if they moved isn't rounded" with scenarios {
 test "counter rounds nothing in a deal that can be signed" with scenarios {
   deal = capped_at("246913.56")
   expect run_tool("counter --round-to 1000", two_years_book, deal)
-    == CommandResult { exit_code: 0, stdout: json.pretty(json.parse(deal).json()) + "\n" }
+    == CommandResult { exit_code: 0, stdout: as_printed(deal) }
 }
 
 test "what counter rounds can be signed, though the nearest figure is too low" with scenarios {
@@ -200,4 +201,32 @@ test "a program can ask the library for round figures, with no stance" {
   expect playbook.review(rules, deal, round_to: 1000).counterproposal is some(proposal)
     and proposal.changes[0].term == :cap(:amount(247_000))
   expect playbook.RoundTo.of(each(0, 1_000_000_001)) is none
+}
+
+test "a cap takes the multiple on its other side, or else stays as it's offered" with scenarios {
+  book = book_of([
+    ("liability_cap", `{"preferred": {"cap": {"at_least": {"amount": 246400}}}}`),
+    (
+      "deposit",
+      `{"preferred": {"cap": {"at_least": {"amount": 246400}, "at_most": {"amount": 246900}}}}`,
+    ),
+  ])
+  deal = deal_of([[msa([("liability_cap", amount("1000")), ("deposit", amount("1000"))])]])
+  expected = `
+    Verdict: negotiate
+
+    Terms:
+      liability_cap: NOT ACCEPTABLE
+        MSA: USD 1,000.00
+        the playbook prefers at least USD 246,400.00
+      deposit: NOT ACCEPTABLE
+        MSA: USD 1,000.00
+        the playbook prefers at least USD 246,400.00 and at most USD 246,900.00
+
+    Counterproposal:
+      liability_cap: USD 247,000.00
+      deposit: USD 246,400.00
+    `
+  expect run_tool("review --round-to 1000", book, deal)
+    == CommandResult { exit_code: 1, stdout: expected + "\n" }
 }

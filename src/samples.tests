@@ -1,5 +1,7 @@
 // Short ways to write the JSON that the command's tests give it.
 
+import json
+
 const playbook_file: [u8] = embed "../examples/playbook.json"
 const deal_file: [u8] = embed "../examples/deal.json"
 const stance_file: [u8] = embed "../examples/stance.json"
@@ -46,6 +48,10 @@ pub fn order_form(terms: [(Text, Text)]) -> Document {
   Document { name: "Order Form", kind: "order_form", terms }
 }
 
+pub fn amendment(name: Str, terms: [(Text, Text)]) -> Document {
+  Document { name, kind: "amendment", terms }
+}
+
 fn Document.json(self) -> Text {
   object([("name", "\"{@name}\""), ("kind", "\"{@kind}\""), ("terms", object(@terms))])
 }
@@ -65,6 +71,9 @@ pub fn deal_of(
     ("documents", array(documents)),
   ])
 }
+
+// Lays a deal out as `counter` prints it.
+pub fn as_printed(deal: Str) -> Text { json.pretty(json.parse(deal).json()) + "\n" }
 
 // A playbook that has these rules in this order, and then these other fields.
 pub fn book_of(rules: [(Text, Text)], other_fields: [(Text, Text)] = []) -> Text {

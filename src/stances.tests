@@ -1,9 +1,10 @@
 // Both commands with --stance: ways round the other side's stance, and deadlocks.
 
-import json
 import server/scenarios { CommandResult }
 import ./main { nothing_proposed, run_tool }
-import ./samples { amount, choice, days, deal_of, example_stance, months_of_fees, msa, order_form }
+import ./samples {
+  amount, as_printed, choice, days, deal_of, example_stance, months_of_fees, msa, order_form,
+}
 
 test "the example's second round finds a way round the vendor's stance" with scenarios {
   expected = `
@@ -150,7 +151,7 @@ test "counter offers the other side's own figure, and a choice that they share" 
           "termination_notice": {"period": {"days": 10}}, "governing_law": {"choice": "Texas"}}}]}
     `
   expect run_tool("counter", notice_book, deal_of([[msa(poor_terms)]]), stance)
-    == CommandResult { exit_code: 0, stdout: json.pretty(json.parse(expected).json()) + "\n" }
+    == CommandResult { exit_code: 0, stdout: as_printed(expected) }
 }
 
 test "a deal is signed though its terms are outside the other side's limits" with scenarios {
