@@ -1,4 +1,4 @@
-import ./samples { at_least, at_most, days }
+import ./samples { at_least, at_most, days, periods_between }
 
 const basis = Basis { annual_fees: 120_000, holidays: 0 }
 
@@ -14,7 +14,7 @@ test "a cap range includes its ends, and not a cent more" {
 }
 
 test "a period has to be in range on every day" {
-  limits = Limits { period: PeriodRange { at_least: :days(30), at_most: :days(90) } }
+  limits = periods_between(:days(30), :days(90))
   expect limits.allow(:stated(days(30)), basis) and limits.allow(:stated(days(90)), basis)
   expect limits.allow(:stated(:period(:months(2))), basis)
   expect not limits.allow(:stated(:period(:months(each(1, 3)))), basis)

@@ -1,6 +1,8 @@
 import ./limits { CapRange, PeriodRange }
 import ./measures { Measures, known_periods }
-import ./samples { at_least, at_least_days, at_least_fees, at_most, days, months_of_fees }
+import ./samples {
+  at_least, at_least_days, at_least_fees, at_most, days, months_of_fees, periods_between,
+}
 
 const basis = Basis { annual_fees: 120_000, holidays: 0 }
 
@@ -56,10 +58,6 @@ test "a choice is offered that two lists share, wherever it comes in them" {
   expect offers(:unstated, tests).has(:choice("Iowa"))
 }
 
-fn between(low: Period, high: Period) -> Limits {
-  Limits { period: PeriodRange { at_least: low, at_most: high } }
-}
-
 test "if any period is within two ranges, one that's offered is" {
   holidays = u8(each(0..3))
   measures = Measures.new(0, holidays)
@@ -68,13 +66,13 @@ test "if any period is within two ranges, one that's offered is" {
   others += [Period.hours(36), :months(1)]
 
   for low in first_count..first_count + 8 {
-    own = between(:business_days(u32(low)), :business_days(u32(low + 2)))
+    own = periods_between(:business_days(u32(low)), :business_days(u32(low + 2)))
     fitting = known_periods()
       .map(period => Term.period(period))
       .filter(term => measures.allows(own, :stated(term)))
     for from in others {
       for to in others {
-        other = between(from, to)
+        other = periods_between(from, to)
         offered = nearest_first(:unstated, [], [own, other], Basis { ..basis, holidays })
         expect offered.any(term => fitting.has(term) and measures.allows(other, :stated(term)))
           == fitting.any(term => measures.allows(other, :stated(term)))
@@ -84,7 +82,10 @@ test "if any period is within two ranges, one that's offered is" {
 }
 
 test "an edge in business days allows for the worst month, and for holidays" {
-  tests = [between(:business_days(1), :business_days(40)), between(:months(1), :months(2))]
+  tests = [
+    periods_between(:business_days(1), :business_days(40)),
+    periods_between(:months(1), :months(2)),
+  ]
 
   // 23 business days last at least 31 days. With a holiday, 40 last up to 59.
   expect edges_in_business_days(tests, 1)
@@ -94,7 +95,7 @@ test "an edge in business days allows for the worst month, and for holidays" {
 
 test "their figure is offered where the playbook's nearer one is ruled out" {
   tests = [at_least_days(90), at_least_days(30)]
-  expect offers(:stated(days(10)), tests, :within(between(:days(45), :days(60))))
+  expect offers(:stated(days(10)), tests, :within(periods_between(:days(45), :days(60))))
     == [days(30), days(45), days(90)]
 }
 
@@ -118,8 +119,8 @@ test "of two choices that ask as much, the playbook's first that fits is offered
 
 test "business days are offered where only the two sides together have them at both ends" {
   // With a holiday, 1 business day can last 4 days, and 3 business days can last just 3.
-  tests = [between(:business_days(1), :days(5))]
-  theirs = between(:days(2), :business_days(3))
+  tests = [periods_between(:business_days(1), :days(5))]
+  theirs = periods_between(:days(2), :business_days(3))
   expect nearest_first(:unstated, [], tests, Basis { ..basis, holidays: 1 }, :within(theirs))
     == [:period(:business_days(2))]
 }

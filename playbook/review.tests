@@ -1,12 +1,12 @@
 import ./assessment { Referral }
 import ./caps { Cap, Money }
 import ./deals { Term }
-import ./limits { CapRange, Limits, PeriodRange }
+import ./limits { CapRange, Limits }
 import ./periods { Period }
 import ./positions { Draft, Fallback, Rule }
 import ./samples {
-  at_least, at_least_days, at_least_fees, at_most, buyer, days, deal_of, document, months_of_fees,
-  ordered,
+  amount, amounts_between, at_least, at_least_days, at_least_fees, at_most, buyer, days, deal_of,
+  document, draft_of, months_of_fees, ordered, periods_between, stance_of,
 }
 import ./stances { Leeway }
 
@@ -92,7 +92,7 @@ test "a deal in another currency is referred with no counterproposal" {
 fn review_with_figure(figure: Cap, annual_fees: Money) -> Review {
   limits = Limits { cap: each(CapRange { at_least: figure }, CapRange { at_most: figure }) }
   var draft = buyer()
-  draft.rules["cap"] = Rule { preferred: Limits { cap: CapRange { at_least: :amount(0) } } }
+  draft.rules["cap"] = Rule { preferred: amounts_between(0, none) }
   draft.never_together = []
   match each("preferred", "fallback", "protection") {
     "preferred" => draft.rules["deposit"] = Rule { preferred: Limits { ..limits, absent: true } }
@@ -122,8 +122,7 @@ test "a deal with no fees is judged against any other figure" {
 }
 
 test "a deal with no fees is judged if the playbook has no caps" {
-  rules = Map<Text, Rule>.of_pairs([("notice", Rule { preferred: at_least(:days(30)) })])
-  playbook = Playbook.new(Draft { currency: "USD", rules })
+  playbook = Playbook.new(draft_of([("notice", Rule { preferred: at_least_days(30) })]))
   deal = Deal { ..deal_of([[document("NDA", [("notice", days(10))])]]), annual_fees: 0 }
   found = review(playbook, deal)
   expect found.verdict == :negotiate and found.asks() == [("notice", days(30))]
@@ -131,8 +130,7 @@ test "a deal with no fees is judged if the playbook has no caps" {
 
 // Reviews a deal that has only a notice period, against a playbook that has only these limits.
 fn review_notice(notice: Period, limits: Limits, max_holidays: u8) -> Review {
-  rules = Map<Text, Rule>.of_pairs([("notice", Rule { preferred: limits })])
-  playbook = Playbook.new(Draft { currency: "USD", rules, max_holidays })
+  playbook = Playbook.new(draft_of([("notice", Rule { preferred: limits })], max_holidays))
   review(playbook, deal_of([[document("Main", [("notice", :period(notice))])]]))
 }
 
@@ -158,15 +156,14 @@ fn asks_for_notice(
   max_holidays: u8,
 ) -> List<(Text, Term)> {
   requires = Map<Text, Limits>.of_pairs([("notice", protecting)])
-  var rules = Map<Text, Rule>()
-  rules["notice"] = Rule { preferred: own }
-  rules["cap"] = Rule {
+  cap_rule = Rule {
     preferred: at_least_fees(24),
     fallbacks: [Fallback { name: "lower", accepts: at_least_fees(12), requires }],
   }
 
+  draft = draft_of([("notice", Rule { preferred: own }), ("cap", cap_rule)], max_holidays)
   deal = deal_of([[document("Main", [("notice", :period(notice)), ("cap", months_of_fees(12))])]])
-  review(Playbook.new(Draft { currency: "USD", rules, max_holidays }), deal).asks()
+  review(Playbook.new(draft), deal).asks()
 }
 
 test "one period in days meets limits on two scales" {
@@ -178,15 +175,15 @@ test "one period in days meets limits on two scales" {
 
 test "business days are offered where no number of days fits" {
   // With a holiday, 1 business day can last 4 days, and 3 business days can last just 3.
-  own = Limits { period: PeriodRange { at_least: :business_days(1), at_most: :business_days(3) } }
-  protecting = Limits { period: PeriodRange { at_least: :days(2), at_most: :days(5) } }
+  own = periods_between(:business_days(1), :business_days(3))
+  protecting = periods_between(:days(2), :days(5))
   expect asks_for_notice(each(:hours(1), :days(30)), own, protecting, 1)
     == [("notice", :period(:business_days(2)))]
 }
 
 fn review_with(draft: Draft, deal: Deal, entries: [(Text, Leeway)]) -> Review {
   playbook = Playbook.new(draft)
-  review(playbook, deal, Stance.new(Map.of(entries, entry => entry), playbook, deal))
+  review(playbook, deal, stance_of(entries, playbook, deal))
 }
 
 fn Review.would_ask(self) -> List<(Text, Term)> {
@@ -253,11 +250,8 @@ test "the playbook's figure wins a tie with theirs on another topic" {
     ],
   }
 
-  draft = Draft {
-    currency: "USD",
-    rules: Map.of_pairs([("notice", rule), ("cure", rule)]),
-    never_together: [Map.of_pairs([("notice", "shortest"), ("cure", "shortest")])],
-  }
+  var draft = draft_of([("notice", rule), ("cure", rule)])
+  draft.never_together = [Map.of_pairs([("notice", "shortest"), ("cure", "shortest")])]
 
   deal = deal_of([[document("Main", [("notice", days(10)), ("cure", days(10))])]])
   (mine, theirs): (Text, Text) = each(("notice", "cure"), ("cure", "notice"))
@@ -268,20 +262,17 @@ test "the playbook's figure wins a tie with theirs on another topic" {
 }
 
 test "a share of no fees in a stance comes to nothing, and the deal is still judged" {
-  rule = Rule { preferred: Limits { cap: CapRange { at_least: :amount(100) } } }
-  draft = Draft { currency: "USD", rules: Map.of_pairs([("cap", rule)]) }
-  (amount, referrals): (Money, List<Referral>) = each((100, []), (99, [:would_have_to_move("cap")]))
-  deal = Deal { ..deal_of([[document("Main", [("cap", :cap(:amount(amount)))])]]), annual_fees: 0 }
+  draft = draft_of([("cap", Rule { preferred: amounts_between(100, none) })])
+  (money, referrals): (Money, List<Referral>) = each((100, []), (99, [:would_have_to_move("cap")]))
+  deal = Deal { ..deal_of([[document("Main", [("cap", amount(money))])]]), annual_fees: 0 }
   theirs = Limits { cap: CapRange { at_most: :months_of_fees(12) } }
   expect review_with(draft, deal, [("cap", :within(theirs))]).assessment.referrals == referrals
 }
 
 test "the deal's own share of no fees is 0.00, and the deal is still judged" {
-  (range, verdict): (CapRange, Verdict) = each(
-    (CapRange { at_most: :amount(0) }, :sign),
-    (CapRange { at_least: :amount(0.01) }, :negotiate),
-  )
-  rules = Map<Text, Rule>.of_pairs([("cap", Rule { preferred: Limits { cap: range } })])
+  (preferred, verdict): (Limits, Verdict) =
+    each((amounts_between(none, 0), :sign), (amounts_between(0.01, none), :negotiate))
+  draft = draft_of([("cap", Rule { preferred })])
   deal = Deal { ..deal_of([[document("Main", [("cap", months_of_fees(600))])]]), annual_fees: 0 }
-  expect review(Playbook.new(Draft { currency: "USD", rules }), deal).verdict == verdict
+  expect review(Playbook.new(draft), deal).verdict == verdict
 }

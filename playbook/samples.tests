@@ -1,11 +1,17 @@
 // Short ways to write the tests' deals and playbooks.
 
+import ./caps { Cap, Money }
 import ./deals { Deal, Document, Term }
 import ./limits { CapRange, Limits, PeriodRange }
 import ./periods { Period }
-import ./positions { Draft, Fallback, Rule }
+import ./positions { Draft, Fallback, Playbook, Rule }
+import ./stances { Leeway, Stance }
 
 pub fn days(count: u32) -> Term { :period(:days(count)) }
+
+pub fn amount(money: Money) -> Term { :cap(:amount(money)) }
+
+pub fn months_of_fees(count: u32) -> Term { :cap(:months_of_fees(count)) }
 
 pub fn document(name: Str, terms: [(Text, Term)]) -> Document {
   Document { name, kind: :schedule, terms: Map.of(terms, pair => pair) }
@@ -15,8 +21,6 @@ pub fn deal_of(take ranks: List<List<Document>>) -> Deal {
   Deal { currency: "USD", annual_fees: 120_000, ranks }
 }
 
-pub fn months_of_fees(count: u32) -> Term { :cap(:months_of_fees(count)) }
-
 pub fn at_least(period: Period) -> Limits { Limits { period: PeriodRange { at_least: period } } }
 
 pub fn at_most(period: Period) -> Limits { Limits { period: PeriodRange { at_most: period } } }
@@ -25,6 +29,28 @@ pub fn at_least_days(count: u32) -> Limits { at_least(:days(count)) }
 
 pub fn at_least_fees(months: u32) -> Limits {
   Limits { cap: CapRange { at_least: :months_of_fees(months) } }
+}
+
+pub fn periods_between(low: Period, high: Period) -> Limits {
+  Limits { period: PeriodRange { at_least: low, at_most: high } }
+}
+
+pub fn amounts_between(low: Money?, high: Money?) -> Limits {
+  Limits {
+    cap: CapRange {
+      at_least: low.map(money => Cap.amount(money)),
+      at_most: high.map(money => Cap.amount(money)),
+    },
+  }
+}
+
+// A playbook that has these rules, in this order.
+pub fn draft_of(rules: [(Text, Rule)], max_holidays: u8 = 0) -> Draft {
+  Draft { currency: "USD", rules: Map.of(rules, pair => pair), max_holidays }
+}
+
+pub fn stance_of(entries: [(Text, Leeway)], playbook: Playbook, deal: Deal) -> Stance {
+  Stance.new(Map.of(entries, entry => entry), playbook, deal)
 }
 
 // A buyer who takes a lower cap if there's an indemnity, but not along with short notice.

@@ -1,11 +1,11 @@
-import ./samples { at_most, buyer, days, ordered }
+import ./samples { at_most, buyer, days, ordered, stance_of }
 
 const basis = Basis { annual_fees: 120_000, holidays: 1 }
 
 fn stance_on(topic: Str, leeway: Leeway) -> Stance {
   var deal = ordered([("audit", :struck)])
   deal.ranks[1][0].terms["escrow"] = :choice("yes")
-  Stance.new(Map.of_pairs([("{topic}", leeway)]), Playbook.new(buyer()), deal)
+  stance_of([("{topic}", leeway)], Playbook.new(buyer()), deal)
 }
 
 fn rules_out(leeway: Leeway, term: Term) -> Bool {
