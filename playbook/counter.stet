@@ -91,37 +91,31 @@ type Menu { number: Size, present: Effective, offers: List<Term> }
 type Menus { by_topic: Map<Text, Menu>, drawbacks: Drawbacks, basis: Basis }
 
 fn Menus.new(playbook: Playbook, deal: Deal, stance: Stance) -> Menus {
-  var tests = Map<Text, List<Limits>>()
+  var limit_sets = Map<Text, List<Limits>>()
   for topic, rule in playbook.rules {
-    tests[topic] = [rule.preferred] + rule.fallbacks.map(fallback => fallback.accepts)
+    limit_sets[topic] = [rule.preferred] + rule.fallbacks.map(fallback => fallback.accepts)
   }
 
   for _, rule in playbook.rules {
     for fallback in rule.fallbacks {
-      for topic, limits in fallback.requires { _ = tests[topic].push_unique(limits) }
+      for topic, limits in fallback.requires { _ = limit_sets[topic].push_unique(limits) }
     }
   }
 
   basis = basis_of(playbook, deal)
   var by_topic = Map<Text, Menu>(), drawbacks = Drawbacks()
-  for topic, limits in tests {
+  for topic, limits in limit_sets {
     present = deal.effective(topic)
     written =
       deal.sources(topic).filter(source => not source.is_overridden).map(source => source.term)
     offers = options.nearest_first(present, written, limits, basis, stance.by_topic.get(topic))
     number = by_topic.size
-    if stance.by_topic.get(topic) is some(leeway) {
-      own = options.without_stance(written, limits, basis)
-      for at, offer in offers {
-        if not leeway.permits(offer, basis) {
-          drawbacks[(number, at + 1)] = :last_resort
-        } else if not own.has(offer) {
-          drawbacks[(number, at + 1)] = :loses_ties
-        }
-      }
+    for at, offer in offers {
+      if offer.is_ruled_out { drawbacks[(number, at + 1)] = :last_resort }
+      if offer.is_their_figure { drawbacks[(number, at + 1)] = :loses_ties }
     }
 
-    by_topic[topic] = Menu { number, present, offers }
+    by_topic[topic] = Menu { number, present, offers: offers.map(offer => offer.term) }
   }
 
   Menus { by_topic, drawbacks, basis }

@@ -5,69 +5,89 @@ import ./limits { Basis, Limits }
 import ./periods { Period, business_days_at_least, business_days_at_most }
 import ./stances { Leeway }
 
+pub data Offer {
+  term: Term,
+  is_their_figure: Bool,  // only the other side's stance suggests it
+  is_ruled_out: Bool,     // their stance doesn't permit it
+}
+
 // `written` has the terms of the documents that govern the topic, which are several if they
-// disagree. `tests` has every set of limits that the playbook applies to it. The result leaves out
-// a term if the present one, or a nearer one, passes all the tests that it does, and fits the
+// disagree. `limit_sets` has every set of limits that the playbook applies to it. The result leaves
+// out a term if the present one, or a nearer one, meets all the limits that it does, and fits the
 // other side's `leeway` as well as it does.
 pub fn nearest_first(
   present: Effective,
   written: [Term],
-  tests: [Limits],
+  limit_sets: [Limits],
   basis: Basis,
   leeway: read Leeway? = none,
-) -> List<Term> {
-  var candidates = without_stance(written, tests, basis)
-  if leeway is some(:within(theirs)) {
-    figures = edges_of(theirs, basis) + edges_in_business_days(tests + [theirs], basis.holidays)
-    candidates += figures.filter(term => theirs.allow(:stated(term), basis))
-  }
-
-  var offers = candidates.map(term => Offer {
-    term,
-    distance: written.map(from => distance(from, term, basis)).min() else unmeasured,
-    passed: passed_by(:stated(term), tests, basis),
-    is_ruled_out: leeway is some(given) and not given.permits(term, basis),
+) -> List<Offer> {
+  var candidates = possible_offers(written, limit_sets, basis, leeway).map(offer => Candidate {
+    offer,
+    distance: written.map(from => distance(from, offer.term, basis)).min() else unmeasured,
+    met: met_by(:stated(offer.term), limit_sets, basis),
   })
 
-  // Where distance doesn't decide, the one that passes fewer tests asks for less. A tie after that
+  // Where distance doesn't decide, the one that meets fewer limits asks for less. A tie after that
   // goes to one that fits, and then keeps the playbook's order, which has the client's preferred
-  // term first. The other side's figures come last.
-  offers.sort_by(offer => (offer.distance, offer.passed.size, offer.is_ruled_out))
+  // term first. The other side's figures come last, so one that the playbook has too is dropped.
+  candidates.sort_by(one => (one.distance, one.met.size, one.offer.is_ruled_out))
 
   // Leaving the term as it stands always fits.
-  passed_now = passed_by(present, tests, basis)
-  var kept = List<Offer>()
-  for offer in take offers {
-    if passed_now.has_all(offer.passed) or kept.any(nearer => nearer.is_as_good_as(offer)) {
+  met_now = met_by(present, limit_sets, basis)
+  var kept = List<Candidate>()
+  for candidate in take candidates {
+    if met_now.has_all(candidate.met) or kept.any(nearer => nearer.is_as_good_as(candidate)) {
       continue
     }
 
-    kept.push(offer)
+    kept.push(candidate)
   }
 
-  kept.map(offer => offer.term)
+  kept.map(candidate => candidate.offer)
 }
 
-// Lists the terms that could be offered if the other side had named no figures.
-pub fn without_stance(written: [Term], tests: [Limits], basis: Basis) -> List<Term> {
-  written
-    + tests.flat_map(limits => edges_of(limits, basis))
-    + edges_in_business_days(tests, basis.holidays)
-}
+// Lists the documents' terms, then the playbook's figures, and then the other side's.
+fn possible_offers(
+  written: [Term],
+  limit_sets: [Limits],
+  basis: Basis,
+  leeway: read Leeway?,
+) -> List<Offer> {
+  own = written
+    + limit_sets.flat_map(limits => edges_of(limits, basis))
+    + edges_in_business_days(limit_sets, basis.holidays)
+  var offers = own.map(term => Offer {
+    term,
+    is_their_figure: false,
+    is_ruled_out: leeway is some(given) and not given.permits(term, basis),
+  })
 
-type Offer { term: Term, distance: i128, passed: Set<Size>, is_ruled_out: Bool }
-
-fn Offer.is_as_good_as(self, other: Offer) -> Bool {
-  @passed.has_all(other.passed) and (other.is_ruled_out or not @is_ruled_out)
-}
-
-fn passed_by(effective: Effective, tests: [Limits], basis: Basis) -> Set<Size> {
-  var passed = Set<Size>()
-  for at, limits in tests {
-    if limits.allow(effective, basis) { passed.add(at) }
+  if leeway is some(:within(theirs)) {
+    figures =
+      edges_of(theirs, basis) + edges_in_business_days(limit_sets + [theirs], basis.holidays)
+    offers += figures
+      .filter(term => theirs.allow(:stated(term), basis))
+      .map(term => Offer { term, is_their_figure: true, is_ruled_out: false })
   }
 
-  passed
+  offers
+}
+
+// `met` has the places of the sets of limits that allow the offer.
+type Candidate { offer: Offer, distance: i128, met: Set<Size> }
+
+fn Candidate.is_as_good_as(self, other: Candidate) -> Bool {
+  @met.has_all(other.met) and (other.offer.is_ruled_out or not @offer.is_ruled_out)
+}
+
+fn met_by(effective: Effective, limit_sets: [Limits], basis: Basis) -> Set<Size> {
+  var met = Set<Size>()
+  for at, limits in limit_sets {
+    if limits.allow(effective, basis) { met.add(at) }
+  }
+
+  met
 }
 
 // The nearest term within any set of limits is on the edge of one of them.
@@ -99,9 +119,9 @@ fn edges_of(limits: Limits, basis: Basis) -> List<Term> {
 
 // Limits in business days at both ends may leave no room for any number of days, and yet have room
 // for some business days. So on such a topic, the edges are given in business days too.
-fn edges_in_business_days(tests: [Limits], holidays: u8) -> List<Term> {
-  lows = tests.filter_map(limits => limits.period?.at_least)
-  highs = tests.filter_map(limits => limits.period?.at_most)
+fn edges_in_business_days(limit_sets: [Limits], holidays: u8) -> List<Term> {
+  lows = limit_sets.filter_map(limits => limits.period?.at_least)
+  highs = limit_sets.filter_map(limits => limits.period?.at_most)
   if not lows.any(is_business_days) or not highs.any(is_business_days) { return [] }
 
   var terms = List<Term>()

@@ -6,15 +6,25 @@ import ./samples {
 
 const basis = Basis { annual_fees: 120_000, holidays: 0 }
 
-fn offers(present: Effective, tests: [Limits], leeway: Leeway? = none) -> List<Term> {
+fn terms_offered(
+  present: Effective,
+  written: [Term],
+  limit_sets: [Limits],
+  on: Basis,
+  leeway: Leeway? = none,
+) -> List<Term> {
+  nearest_first(present, written, limit_sets, on, leeway).map(offer => offer.term)
+}
+
+fn offers(present: Effective, limit_sets: [Limits], leeway: Leeway? = none) -> List<Term> {
   written: List<Term> = if present is :stated(term) { [term] } else { [] }
-  nearest_first(present, written, tests, basis, leeway)
+  terms_offered(present, written, limit_sets, basis, leeway)
 }
 
 test "only the playbook's figures that gain something are offered, nearest first" {
-  tests = [at_least_days(90), at_least_days(10), at_least_days(30), at_least_days(30)]
-  expect offers(:stated(days(20)), tests) == [days(30), days(90)]
-  expect offers(:stated(days(90)), tests).is_empty()
+  limit_sets = [at_least_days(90), at_least_days(10), at_least_days(30), at_least_days(30)]
+  expect offers(:stated(days(20)), limit_sets) == [days(30), days(90)]
+  expect offers(:stated(days(90)), limit_sets).is_empty()
 }
 
 test "with no figure to start from, the smallest request comes first" {
@@ -24,38 +34,42 @@ test "with no figure to start from, the smallest request comes first" {
 }
 
 test "an unlimited cap comes down to the highest that's allowed, before it's struck" {
-  tests = [
+  limit_sets = [
     Limits { absent: true },
     Limits { cap: CapRange { at_least: :amount(1), at_most: :amount(500_000) } },
   ]
-  expect offers(:stated(:cap(:unlimited)), tests) == [:cap(:amount(500_000)), :struck]
+  expect offers(:stated(:cap(:unlimited)), limit_sets) == [:cap(:amount(500_000)), :struck]
 }
 
 test "of two choices that ask as much, the preferred one comes first" {
-  tests = [Limits { one_of: ["Ohio", "Iowa"] }, Limits { one_of: ["Utah"] }]
-  expect offers(:stated(:choice("Texas")), tests) == [:choice("Ohio"), :choice("Utah")]
+  limit_sets = [Limits { one_of: ["Ohio", "Iowa"] }, Limits { one_of: ["Utah"] }]
+  expect offers(:stated(:choice("Texas")), limit_sets) == [:choice("Ohio"), :choice("Utah")]
 }
 
 test "limits on two scales can be met together" {
-  tests = [at_least_days(30), Limits { period: PeriodRange { at_least: :months(1) } }]
-  expect offers(:stated(days(7)), tests) == [:period(:months(1)), days(30), days(31)]
+  limit_sets = [at_least_days(30), Limits { period: PeriodRange { at_least: :months(1) } }]
+  expect offers(:stated(days(7)), limit_sets) == [:period(:months(1)), days(30), days(31)]
 }
 
 test "a dispute is settled by what a document already offers, and not by giving more away" {
-  tests = [at_least_days(90), at_least_days(30)]
-  expect nearest_first(:disputed, [days(100), days(120)], tests, basis) == [days(100)]
-  expect nearest_first(:disputed, [days(10), days(45)], tests, basis) == [days(45), days(90)]
+  limit_sets = [at_least_days(90), at_least_days(30)]
+  expect terms_offered(:disputed, [days(100), days(120)], limit_sets, basis) == [days(100)]
+  expect terms_offered(:disputed, [days(10), days(45)], limit_sets, basis) == [days(45), days(90)]
 }
 
 test "a dispute over a choice is settled by a document's own, before the preferred one" {
-  tests = [Limits { one_of: ["Ohio"] }, Limits { one_of: ["Utah"] }, Limits { one_of: ["Utah"] }]
-  expect nearest_first(:disputed, [:choice("Texas"), :choice("Utah")], tests, basis)
+  limit_sets = [
+    Limits { one_of: ["Ohio"] },
+    Limits { one_of: ["Utah"] },
+    Limits { one_of: ["Utah"] },
+  ]
+  expect terms_offered(:disputed, [:choice("Texas"), :choice("Utah")], limit_sets, basis)
     == [:choice("Utah"), :choice("Ohio")]
 }
 
 test "a choice is offered that two lists share, wherever it comes in them" {
-  tests = [Limits { one_of: ["Ohio", "Iowa"] }, Limits { one_of: ["Utah", "Iowa"] }]
-  expect offers(:unstated, tests).has(:choice("Iowa"))
+  limit_sets = [Limits { one_of: ["Ohio", "Iowa"] }, Limits { one_of: ["Utah", "Iowa"] }]
+  expect offers(:unstated, limit_sets).has(:choice("Iowa"))
 }
 
 test "if any period is within two ranges, one that's offered is" {
@@ -73,7 +87,7 @@ test "if any period is within two ranges, one that's offered is" {
     for from in others {
       for to in others {
         other = periods_between(from, to)
-        offered = nearest_first(:unstated, [], [own, other], Basis { ..basis, holidays })
+        offered = terms_offered(:unstated, [], [own, other], Basis { ..basis, holidays })
         expect offered.any(term => fitting.has(term) and measures.allows(other, :stated(term)))
           == fitting.any(term => measures.allows(other, :stated(term)))
       }
@@ -82,21 +96,32 @@ test "if any period is within two ranges, one that's offered is" {
 }
 
 test "an edge in business days allows for the worst month, and for holidays" {
-  tests = [
+  limit_sets = [
     periods_between(:business_days(1), :business_days(40)),
     periods_between(:months(1), :months(2)),
   ]
 
   // 23 business days last at least 31 days. With a holiday, 40 last up to 59.
-  expect edges_in_business_days(tests, 1)
+  expect edges_in_business_days(limit_sets, 1)
     == [:period(:business_days(23)), :period(:business_days(40))]
-  expect edges_in_business_days([at_least(:business_days(1)), tests[1]], 1).is_empty()
+  expect edges_in_business_days([at_least(:business_days(1)), limit_sets[1]], 1).is_empty()
 }
 
 test "their figure is offered where the playbook's nearer one is ruled out" {
-  tests = [at_least_days(90), at_least_days(30)]
-  expect offers(:stated(days(10)), tests, :within(periods_between(:days(45), :days(60))))
+  limit_sets = [at_least_days(90), at_least_days(30)]
+  expect offers(:stated(days(10)), limit_sets, :within(periods_between(:days(45), :days(60))))
     == [days(30), days(45), days(90)]
+}
+
+test "an offer says if it's ruled out, or is a figure that only they named" {
+  limit_sets = [at_least_days(90), at_least_days(60), at_least_days(30)]
+  theirs = periods_between(:days(45), :days(60))
+  expect nearest_first(:stated(days(10)), [days(10)], limit_sets, basis, :within(theirs)) == [
+    Offer { term: days(30), is_their_figure: false, is_ruled_out: true },
+    Offer { term: days(45), is_their_figure: true, is_ruled_out: false },
+    Offer { term: days(60), is_their_figure: false, is_ruled_out: false },
+    Offer { term: days(90), is_their_figure: false, is_ruled_out: true },
+  ]
 }
 
 test "a figure of theirs that gains nothing takes no rank" {
@@ -112,15 +137,15 @@ test "the playbook's figure wins a tie with theirs" {
 }
 
 test "of two choices that ask as much, the playbook's first that fits is offered" {
-  tests = [Limits { one_of: ["Ohio", "Iowa", "Utah"] }]
-  expect offers(:stated(:choice("Texas")), tests, :within(Limits { one_of: ["Utah", "Iowa"] }))
+  limit_sets = [Limits { one_of: ["Ohio", "Iowa", "Utah"] }]
+  expect offers(:stated(:choice("Texas")), limit_sets, :within(Limits { one_of: ["Utah", "Iowa"] }))
     == [:choice("Iowa")]
 }
 
 test "business days are offered where only the two sides together have them at both ends" {
   // With a holiday, 1 business day can last 4 days, and 3 business days can last just 3.
-  tests = [periods_between(:business_days(1), :days(5))]
+  limit_sets = [periods_between(:business_days(1), :days(5))]
   theirs = periods_between(:days(2), :business_days(3))
-  expect nearest_first(:unstated, [], tests, Basis { ..basis, holidays: 1 }, :within(theirs))
+  expect terms_offered(:unstated, [], limit_sets, Basis { ..basis, holidays: 1 }, :within(theirs))
     == [:period(:business_days(2))]
 }
