@@ -8,6 +8,7 @@ import ./positions { Playbook }
 import ./promises {
   can_be_judged, can_be_signed, covers, fits, is_covered, is_rounding_of, needs_counsel,
 }
+import ./rounding
 import ./stances { Stance }
 
 pub type Verdict = sign | negotiate | refer
@@ -136,7 +137,7 @@ pub fn rounded_review(playbook: Playbook, deal: Deal, stance: Stance, round_to: 
 
   var found = review(playbook, deal, stance)
   if edit found.counterproposal is some(proposal) {
-    proposal.changes = counter.rounded(proposal.changes, round_to, playbook, deal, stance)
+    proposal.changes = rounding.rounded(proposal.changes, round_to, playbook, deal, stance)
     proposal.verify(playbook, deal)
   }
 

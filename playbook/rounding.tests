@@ -1,8 +1,8 @@
 // Tries the rounding of a counterproposal where the nearest figure might not do.
 
 import ./caps { Cap, Money }
-import ./limits { CapRange }
-import ./positions { Draft, Fallback }
+import ./limits { CapRange, Limits }
+import ./positions { Draft, Fallback, Rule }
 import ./review { Review, rounded_review }
 import ./samples {
   amount, amounts_between, at_least_days, days, deal_of, document, draft_of, stance_of,
