@@ -5,6 +5,7 @@ import ./deals { Deal, Document, Term }
 import ./limits { CapRange, Limits, PeriodRange }
 import ./periods { Period }
 import ./positions { Draft, Fallback, Playbook, Rule }
+import ./review { Review, review }
 import ./stances { Leeway, Stance }
 
 pub fn days(count: u32) -> Term { :period(:days(count)) }
@@ -94,4 +95,18 @@ pub fn ordered(terms: [(Text, Term)]) -> Deal {
     ("indemnity", :choice("full")),
   ]
   deal_of([[document("Order", terms)], [document("Main", main_terms)]])
+}
+
+pub fn review_with(draft: Draft, deal: Deal, entries: [(Text, Leeway)] = []) -> Review {
+  playbook = Playbook.new(draft)
+  review(playbook, deal, stance_of(entries, playbook, deal))
+}
+
+// Reviews an order form with these terms, for the buyer.
+pub fn review_order(terms: [(Text, Term)]) -> Review { review_with(buyer(), ordered(terms)) }
+
+// Lists the counterproposal's changes, if there is one.
+pub fn asks(found: Review) -> List<(Text, Term)> {
+  proposal = found.counterproposal else return []
+  proposal.changes.map(change => (change.topic, change.term))
 }
