@@ -1,5 +1,5 @@
 import ./limits { CapRange, PeriodRange }
-import ./measures { Measures, known_periods }
+import ./models/measures { Measures, known_periods }
 import ./samples {
   at_least, at_least_days, at_least_fees, at_most, days, months_of_fees, periods_between,
 }

@@ -1,5 +1,5 @@
 import time { Date }
-import ./measures { days_until }
+import ./models/measures { days_until }
 
 fn date(year: Int, month: Int, day: Int) -> Date {
   Date.of(year, month, day) else panic("that's a date")

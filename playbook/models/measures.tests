@@ -2,10 +2,10 @@
 // none of the library's logic.
 
 import time { Date }
-import ./caps { Cap, Money }
-import ./deals { Effective, Term }
-import ./limits { Limits }
-import ./periods { Period }
+import ../caps { Cap, Money }
+import ../deals { Effective, Term }
+import ../limits { Limits }
+import ../periods { Period }
 
 // `lengths` has each period's hours from every one of the same notices, in the same order.
 pub type Measures { annual_fees: Money, lengths: Map<Period, List<Int>> }

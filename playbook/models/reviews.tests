@@ -4,16 +4,16 @@
 
 import json
 import random { Rng }
-import ./assessment { Referral, Standing }
-import ./caps { Amount, Cap, Money, RoundTo }
-import ./deals { Change, Deal, Document, Effective, Kind, Term }
-import ./files { read_deal, write_deal }
-import ./limits { Basis, CapRange, Limits, PeriodRange }
+import ../assessment { Referral, Standing }
+import ../caps { Amount, Cap, Money, RoundTo }
+import ../deals { Change, Deal, Document, Effective, Kind, Term }
+import ../files { read_deal, write_deal }
+import ../limits { Basis, CapRange, Limits, PeriodRange }
 import ./measures { Measures, known_periods }
-import ./periods { Period }
-import ./positions { Combination, Draft, Fallback, Playbook, Rule }
-import ./review { Verdict, review, rounded_review }
-import ./stances { Leeway, Stance }
+import ../periods { Period }
+import ../positions { Combination, Draft, Fallback, Playbook, Rule }
+import ../review { Verdict, review, rounded_review }
+import ../stances { Leeway, Stance }
 
 // Deals also mention "audit", which has no rule, and "address", which is ignored.
 const ruled_topics: List<Text> = ["cap", "notice", "cure"]
@@ -220,9 +220,9 @@ fn terms_in_force(deal: Deal) -> Terms {
   Map.of(ruled_topics, topic => (topic, in_force(deal, topic)))
 }
 
-type Model { draft: Draft, measures: read Measures, stance: Map<Text, Leeway> = Map() }
+type ReviewModel { draft: Draft, measures: read Measures, stance: Map<Text, Leeway> = Map() }
 
-fn Model.standing(self, topic: Str, terms: Terms) -> Standing {
+fn ReviewModel.standing(self, topic: Str, terms: Terms) -> Standing {
   rule = @draft.rules[topic]
   if @measures.allows(rule.preferred, terms[topic]) { return :preferred }
 
@@ -238,7 +238,7 @@ fn Model.standing(self, topic: Str, terms: Terms) -> Standing {
   standing
 }
 
-fn Model.hides(self, earlier: Fallback, later: Fallback) -> Bool {
+fn ReviewModel.hides(self, earlier: Fallback, later: Fallback) -> Bool {
   @measures.covers(earlier.accepts, later.accepts)
     and earlier.requires.all(
       (topic, wide) => later.requires.get(topic) is some(narrow) and @measures.covers(wide, narrow)
@@ -247,13 +247,13 @@ fn Model.hides(self, earlier: Fallback, later: Fallback) -> Bool {
 
 // A term at this fallback makes the named concession if the named one, or one that hides it, is
 // listed no later.
-fn Model.concedes(self, topic: Str, at: Size, name: Str) -> Bool {
+fn ReviewModel.concedes(self, topic: Str, at: Size, name: Str) -> Bool {
   fallbacks = @draft.rules[topic].fallbacks
   named = fallbacks.first_where(fallback => fallback.name == name) else panic("it's a real name")
   fallbacks[..=at].any(fallback => fallback.name == name or @hides(fallback, named))
 }
 
-fn Model.clash_count(self, terms: Terms) -> Int {
+fn ReviewModel.clash_count(self, terms: Terms) -> Int {
   @draft.never_together.count(names => names.all((topic, name) => match @standing(topic, terms) {
     :preferred => false
     :fallback(at) => @concedes(topic, at, name)
@@ -261,12 +261,12 @@ fn Model.clash_count(self, terms: Terms) -> Int {
   }))
 }
 
-fn Model.accepts(self, terms: Terms) -> Bool {
+fn ReviewModel.accepts(self, terms: Terms) -> Bool {
   ruled_topics.all(topic => @standing(topic, terms) is :preferred | :fallback(_))
     and @clash_count(terms) == 0
 }
 
-fn Model.referrals(self, deal: Deal) -> List<Referral> {
+fn ReviewModel.referrals(self, deal: Deal) -> List<Referral> {
   terms = terms_in_force(deal)
   var referrals = List<Referral>()
   for topic, rule in @draft.rules {
@@ -282,20 +282,20 @@ fn Model.referrals(self, deal: Deal) -> List<Referral> {
   referrals
 }
 
-fn Model.limits_on(self, topic: Str) -> List<Limits> {
+fn ReviewModel.limits_on(self, topic: Str) -> List<Limits> {
   own = @draft.rules[topic]
   protecting = @draft.rules.values()
     .flat_map(rule => rule.fallbacks.filter_map(fallback => fallback.requires.get(topic)))
   [own.preferred] + own.fallbacks.map(fallback => fallback.accepts) + protecting
 }
 
-fn Model.limits_of_both(self, topic: Str) -> List<Limits> {
+fn ReviewModel.limits_of_both(self, topic: Str) -> List<Limits> {
   var both = @limits_on(topic)
   if @stance.get(topic) is some(:within(theirs)) { both.push(theirs) }
   both
 }
 
-fn Model.may_become(self, topic: Str, effective: Effective) -> Bool {
+fn ReviewModel.may_become(self, topic: Str, effective: Effective) -> Bool {
   match @stance.get(topic) {
     none => true
     some(:firm) => false
@@ -303,7 +303,7 @@ fn Model.may_become(self, topic: Str, effective: Effective) -> Bool {
   }
 }
 
-fn Model.topics_against(self, present: Terms, tried: Terms) -> List<Text> {
+fn ReviewModel.topics_against(self, present: Terms, tried: Terms) -> List<Text> {
   ruled_topics.filter(
     topic => tried[topic] != present[topic] and not @may_become(topic, tried[topic])
   )
@@ -311,7 +311,7 @@ fn Model.topics_against(self, present: Terms, tried: Terms) -> List<Text> {
 
 // Lists the terms that could be written, whether or not the playbook has their figures. Of those
 // that no limits tell apart, it keeps one.
-fn Model.alternatives(self, topic: Str) -> List<Effective> {
+fn ReviewModel.alternatives(self, topic: Str) -> List<Effective> {
   var terms: List<Term> = [:struck, :choice("mutual")]
   terms += if topic == "cap" {
     all_caps.map(cap => Term.cap(cap))
@@ -333,7 +333,7 @@ fn Model.alternatives(self, topic: Str) -> List<Effective> {
 
 // Returns the fewest topics on which the stance has to be gone against, and then the fewest
 // changes.
-fn Model.least_needed(self, present: Terms) -> (Int, Int)? {
+fn ReviewModel.least_needed(self, present: Terms) -> (Int, Int)? {
   var tries: List<Terms> = [present]
   for topic in ruled_topics {
     alternatives = @alternatives(topic)
@@ -359,13 +359,13 @@ fn with_term(take terms: Terms, topic: Str, effective: Effective) -> Terms {
 }
 
 // The playbook's own figures on a topic, and those of the other side's that it would agree to.
-fn Model.figures(self, topic: Str) -> List<Term> {
+fn ReviewModel.figures(self, topic: Str) -> List<Term> {
   @figures_in(@limits_on(topic))
     + @figures_in(@limits_of_both(topic)).filter(term => @may_become(topic, :stated(term)))
 }
 
 // The caps and periods in these limits, and the periods' equivalents in days.
-fn Model.figures_in(self, tests: [Limits]) -> List<Term> {
+fn ReviewModel.figures_in(self, tests: [Limits]) -> List<Term> {
   var figures = List<Term>()
   for limits in tests {
     if limits.cap?.at_least is some(low) { figures.push(:cap(low)) }
@@ -385,7 +385,7 @@ fn with_days(period: Period, hours: Int) -> List<Term> {
   }
 }
 
-fn Model.may_offer(self, deal: Deal, change: Change) -> Bool {
+fn ReviewModel.may_offer(self, deal: Deal, change: Change) -> Bool {
   tests = @limits_of_both(change.topic)
   @figures(change.topic).has(change.term)
     or governing_terms(deal, change.topic).has(change.term)
@@ -396,7 +396,7 @@ fn Model.may_offer(self, deal: Deal, change: Change) -> Bool {
 }
 
 // Returns a figure that's nearer to the deal's own term than the proposed one, and would have done.
-fn Model.nearer_figure(self, deal: Deal, topic: Str, proposed: Terms) -> Term? {
+fn ReviewModel.nearer_figure(self, deal: Deal, topic: Str, proposed: Terms) -> Term? {
   :stated(asked) = proposed[topic] else return none
   written = governing_terms(deal, topic)
   asked_gap = written.filter_map(from => @measures.gap(from, asked)).min()
@@ -411,7 +411,7 @@ fn Model.nearer_figure(self, deal: Deal, topic: Str, proposed: Terms) -> Term? {
 }
 
 // The deal has no fees, and one of the playbook's figures names them and comes to nothing.
-fn Model.lacks_fees(self, deal: Deal) -> Bool {
+fn ReviewModel.lacks_fees(self, deal: Deal) -> Bool {
   deal.annual_fees == 0
     and ruled_topics
       .flat_map(topic => @figures_in(@limits_on(topic)))
@@ -422,7 +422,7 @@ fn Model.lacks_fees(self, deal: Deal) -> Bool {
 }
 
 // Returns the verdict, once all of the review has been checked.
-fn Model.check(self, deal: Deal) -> Verdict {
+fn ReviewModel.check(self, deal: Deal) -> Verdict {
   playbook = Playbook.new(@draft)
   found = review(playbook, deal, Stance.new(@stance, playbook, deal))
   if @lacks_fees(deal) {
@@ -485,7 +485,7 @@ fn Model.check(self, deal: Deal) -> Verdict {
 }
 
 // The multiples that are less than a step from a cap, nearest first, and the higher in a tie.
-fn Model.multiples_near(self, term: Term, round_to: RoundTo) -> List<Term> {
+fn ReviewModel.multiples_near(self, term: Term, round_to: RoundTo) -> List<Term> {
   step = @measures.gap(:cap(:amount(0)), :cap(:amount(Amount.units(100 * round_to))))
     else panic("they're caps")
   List<Term>
@@ -496,7 +496,11 @@ fn Model.multiples_near(self, term: Term, round_to: RoundTo) -> List<Term> {
 }
 
 // Lists every way to round these changes, with how many tries each change gives up.
-fn Model.roundings(self, changes: [Change], round_to: RoundTo) -> Map<List<Change>, List<Int>> {
+fn ReviewModel.roundings(
+  self,
+  changes: [Change],
+  round_to: RoundTo,
+) -> Map<List<Change>, List<Int>> {
   [change, ..] = changes else return Map.of_pairs([(List<Change>(), List<Int>())])
   var tries =
     @multiples_near(change.term, round_to).filter(term => @may_become(change.topic, :stated(term)))
@@ -514,7 +518,7 @@ fn Model.roundings(self, changes: [Change], round_to: RoundTo) -> Map<List<Chang
 }
 
 // Returns what became of each cap, once the rounded review has been checked against the exact one.
-fn Model.check_rounding(self, deal: Deal, round_to: RoundTo) -> List<Text> {
+fn ReviewModel.check_rounding(self, deal: Deal, round_to: RoundTo) -> List<Text> {
   playbook = Playbook.new(@draft)
   stance = Stance.new(@stance, playbook, deal)
   exact = review(playbook, deal, stance)
@@ -553,7 +557,7 @@ test "reviews agree with the model where units differ" {
   var verdicts = Map<Verdict, Int>()
   for seed in 0..500 {
     var maker = Maker { rng: random.new(u64(3 * seed + holidays)), periods }
-    model = Model { draft: maker.draft(u8(holidays)), measures }
+    model = ReviewModel { draft: maker.draft(u8(holidays)), measures }
     verdicts.increment(model.check(maker.deal()))
   }
 
@@ -587,7 +591,7 @@ test "reviews agree with the model where fallbacks overlap" {
   var verdicts = Map<Verdict, Int>()
   for seed in 0..150 {
     var maker = Maker { rng: random.new(u64(3 * seed + holidays)), periods }
-    model = Model { draft: maker.overlapping_draft(u8(holidays)), measures }
+    model = ReviewModel { draft: maker.overlapping_draft(u8(holidays)), measures }
     verdicts.increment(model.check(maker.deal()))
   }
 
@@ -600,10 +604,10 @@ test "reviews agree with the model where the deal has no fees" {
   var verdicts = Map<Verdict, Int>()
   for seed in 0..1000 {
     var maker = Maker { rng: random.new(u64(seed)), periods: short_periods }
-    model = Model { draft: maker.draft(0), measures }
+    model = ReviewModel { draft: maker.draft(0), measures }
     deal = Deal { ..maker.deal(), annual_fees: 0 }
     verdicts.increment(model.check(deal))
-    _ = Model { ..model, stance: maker.stance() }.check(deal)
+    _ = ReviewModel { ..model, stance: maker.stance() }.check(deal)
   }
 
   expect Verdict.all.all(verdict => verdicts[verdict] >= 5)
@@ -624,7 +628,7 @@ test "reviews agree with the model where the other side has a stance" {
     }
 
     (deal, stance) = (maker.deal(), maker.stance())
-    _ = Model { draft, measures, stance }.check(deal)
+    _ = ReviewModel { draft, measures, stance }.check(deal)
 
     playbook = Playbook.new(draft)
     found = review(playbook, deal, Stance.new(stance, playbook, deal))
@@ -650,7 +654,7 @@ test "rounded counterproposals agree with the model" {
     draft = if seed % 4 == 0 { maker.overlapping_draft(0) } else { maker.draft(0) }
     deal = Deal { ..maker.deal(), annual_fees: fees }
     for stance in [Map(), maker.stance()] {
-      for outcome in Model { draft, measures, stance }.check_rounding(deal, round_to) {
+      for outcome in ReviewModel { draft, measures, stance }.check_rounding(deal, round_to) {
         outcomes.increment(outcome)
       }
     }

@@ -1,11 +1,12 @@
-// Compares reviews with a slow model, on small random playbooks and deals. The model is written
-// from the rules in NOTES.md and README.md, and calls none of the library's logic.
+// Checks the verdict, and that a counterproposal changes the fewest terms, on random playbooks of
+// four topics whose figures all convert exactly. The slow model tries every deal that they allow.
+// It's written from the rules in NOTES.md and README.md, and calls none of the library's logic.
 
 import random { Rng }
-import ./deals { Deal, Document, Term }
-import ./limits { CapRange, Limits, PeriodRange }
-import ./positions { Draft, Fallback, Playbook, Rule }
-import ./review { Verdict, review }
+import ../deals { Deal, Document, Term }
+import ../limits { CapRange, Limits, PeriodRange }
+import ../positions { Draft, Fallback, Playbook, Rule }
+import ../review { Verdict, review }
 
 const topics: List<Text> = ["cap", "notice", "cure", "law"]
 
@@ -41,7 +42,11 @@ type Band { low: Int, high: Int, absent: Bool }
 type Position { band: Band, requires: List<(Size, Band)> }
 
 // Each ladder has the preferred position first. A combination has (topic, place on its ladder).
-type Model { ladders: List<List<Position>>, combinations: List<List<(Size, Size)>>, red_line: Size }
+type FewestChangesModel {
+  ladders: List<List<Position>>,
+  combinations: List<List<(Size, Size)>>,
+  red_line: Size,
+}
 
 fn Band.has(self, value: Value) -> Bool {
   match value {
@@ -51,7 +56,7 @@ fn Band.has(self, value: Value) -> Bool {
   }
 }
 
-fn Model.place(self, topic: Size, values: [Value]) -> Size? {
+fn FewestChangesModel.place(self, topic: Size, values: [Value]) -> Size? {
   @ladders[topic].find_where(
     position => position.band.has(values[topic])
       and position.requires.all(((other, band)) => band.has(values[other]))
@@ -63,7 +68,7 @@ fn Band.covers(self, other: Band) -> Bool {
 }
 
 // Returns the place of the first fallback that hides the named one, or else the named one's own.
-fn Model.counts_as(self, topic: Size, named: Size) -> Size {
+fn FewestChangesModel.counts_as(self, topic: Size, named: Size) -> Size {
   later = @ladders[topic][named]
   for place in 1..named {
     earlier = @ladders[topic][place]
@@ -78,7 +83,7 @@ fn Model.counts_as(self, topic: Size, named: Size) -> Size {
   named
 }
 
-fn Model.accepts(self, values: [Value]) -> Bool {
+fn FewestChangesModel.accepts(self, values: [Value]) -> Bool {
   for topic in 0..topics.size {
     if @place(topic, values) is none { return false }
   }
@@ -92,7 +97,7 @@ fn Model.accepts(self, values: [Value]) -> Bool {
 }
 
 // Tries every way of keeping or replacing each term.
-fn Model.fewest_changes(self, values: [Value]) -> Int? {
+fn FewestChangesModel.fewest_changes(self, values: [Value]) -> Int? {
   var counts = List<Int>()
   ways = sizes + 1
   for code in 0..ways.pow(topics.size) {
@@ -125,8 +130,8 @@ fn random_band(edit rng: Rng) -> Band {
   Band { low, high: min(low + rng.below(sizes), sizes - 1), absent: rng.below(3) == 0 }
 }
 
-fn random_model(edit rng: Rng) -> Model {
-  var model = Model { ladders: [], combinations: [], red_line: rng.below(12) }
+fn random_model(edit rng: Rng) -> FewestChangesModel {
+  var model = FewestChangesModel { ladders: [], combinations: [], red_line: rng.below(12) }
   for topic in 0..topics.size {
     var ladder: List<Position> = [Position { band: random_band(edit rng), requires: [] }]
     for _ in 0..1 + rng.below(3) {
@@ -191,7 +196,7 @@ fn Band.limits(self, topic: Str) -> Limits {
   }
 }
 
-fn Model.playbook(self) -> Playbook {
+fn FewestChangesModel.playbook(self) -> Playbook {
   var rules = Map<Text, Rule>()
   for number, topic in topics {
     ladder = @ladders[number]
@@ -216,7 +221,7 @@ fn Model.playbook(self) -> Playbook {
   Playbook.new(Draft { currency: "USD", rules, never_together })
 }
 
-fn Model.verdict(self, values: [Value]) -> Verdict {
+fn FewestChangesModel.verdict(self, values: [Value]) -> Verdict {
   if @accepts(values) { return :sign }
   crosses_red_line = @ladders.get(@red_line) is some(ladder)
     and not ladder.any(position => position.band.has(values[@red_line]))

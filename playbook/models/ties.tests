@@ -1,13 +1,13 @@
-// Compares whole counterproposals with a slow model, on random playbooks that are full of ties.
-// Every limit is "at least" some days, so the ranks are plain. The model is written from NOTES.md
-// and README.md, and calls none of the library's logic.
+// Checks which of two equally near counterproposals is made, on random playbooks full of ties.
+// Every limit is "at least" some days, so the ranks are plain. The slow model is written from
+// NOTES.md and README.md, and calls none of the library's logic.
 
 import random { Rng }
-import ./deals { Change, Deal }
-import ./positions { Draft, Fallback, Playbook, Rule }
-import ./review { review }
-import ./samples { at_least_days, days, deal_of, document }
-import ./stances { Leeway, Stance }
+import ../deals { Change, Deal }
+import ../positions { Draft, Fallback, Playbook, Rule }
+import ../review { review }
+import ../samples { at_least_days, days, deal_of, document }
+import ../stances { Leeway, Stance }
 
 // The rules are in this order, and the model knows each topic by its place.
 const topics: List<Text> = ["notice", "cure", "warranty", "audit", "renewal"]
@@ -21,15 +21,15 @@ type Protection { topic: Size, least: u32 }
 // How far the other side will move.
 type Theirs = free | firm | at_least(u32)
 
-type Model {
+type TieModel {
   protections: List<List<List<Protection>>>,  // by topic, and then by place on the ladder
   combinations: List<List<(Size, Size)>>,     // each member is (topic, place on the ladder)
   present: List<u32>,
   stance: List<Theirs>,
 }
 
-fn random_model(edit rng: Rng) -> Model {
-  var model = Model { protections: [], combinations: [], present: [], stance: [] }
+fn random_model(edit rng: Rng) -> TieModel {
+  var model = TieModel { protections: [], combinations: [], present: [], stance: [] }
   for topic in 0..topics.size {
     var by_place = List<List<Protection>>.filled(ladder.size, [])
     for place in 1..ladder.size {
@@ -57,7 +57,7 @@ fn random_model(edit rng: Rng) -> Model {
   model
 }
 
-fn Model.place(self, topic: Size, terms: [u32]) -> Size? {
+fn TieModel.place(self, topic: Size, terms: [u32]) -> Size? {
   for place, least in ladder {
     if terms[topic] >= least
         and @protections[topic][place].all(needed => terms[needed.topic] >= needed.least) {
@@ -68,14 +68,14 @@ fn Model.place(self, topic: Size, terms: [u32]) -> Size? {
   none
 }
 
-fn Model.accepts(self, terms: [u32]) -> Bool {
+fn TieModel.accepts(self, terms: [u32]) -> Bool {
   var places = List<Size>()
   for topic in 0..topics.size { places.push(@place(topic, terms) else return false) }
   not @combinations.any(members => members.all(((topic, place)) => places[topic] >= place))
 }
 
 // The present term has rank 0, and the figures that gain something follow it, nearest first.
-fn Model.ranked(self, topic: Size) -> List<u32> {
+fn TieModel.ranked(self, topic: Size) -> List<u32> {
   var figures = ladder.filter(figure => figure > @present[topic])
   if @stance[topic] is :at_least(theirs) and figures.any(figure => figure <= theirs) {
     _ = figures.push_unique(theirs)
@@ -85,7 +85,7 @@ fn Model.ranked(self, topic: Size) -> List<u32> {
   figures.sorted()
 }
 
-fn Model.topics_against(self, terms: [u32]) -> Int {
+fn TieModel.topics_against(self, terms: [u32]) -> Int {
   var count = 0
   for topic, term in terms {
     fits = match @stance[topic] {
@@ -100,8 +100,18 @@ fn Model.topics_against(self, terms: [u32]) -> Int {
   count
 }
 
+// Counts the changes to a figure that isn't on the playbook's ladder, and so came from the stance.
+fn TieModel.their_figures(self, terms: [u32]) -> Int {
+  var count = 0
+  for topic, term in terms {
+    if term != @present[topic] and not ladder.has(term) { count += 1 }
+  }
+
+  count
+}
+
 // Tries every rank on every topic, and returns the terms that come first by NOTES.md's rules.
-fn Model.nearest(self) -> List<u32> {
+fn TieModel.nearest(self) -> List<u32> {
   var tries: List<(List<u32>, List<Int>)> = [([], [])]
   for topic in 0..topics.size {
     var longer = List<(List<u32>, List<Int>)>()
@@ -114,9 +124,8 @@ fn Model.nearest(self) -> List<u32> {
 
   tries.retain(((terms, _)) => @accepts(terms))
   best = tries.min_by(((terms, ranks)) => {
-    their_figures = terms.count(term => term % 10 == 5)
     (
-      (@topics_against(terms), ranks.count(rank => rank > 0), ranks.sum(), their_figures),
+      (@topics_against(terms), ranks.count(rank => rank > 0), ranks.sum(), @their_figures(terms)),
       copy ranks,
     )
   }) else panic("the preferred terms would do")
@@ -124,7 +133,7 @@ fn Model.nearest(self) -> List<u32> {
   best.0
 }
 
-fn Model.changes_to(self, terms: [u32]) -> List<Change> {
+fn TieModel.changes_to(self, terms: [u32]) -> List<Change> {
   var changes = List<Change>()
   for topic, term in terms {
     if term != @present[topic] {
@@ -135,7 +144,7 @@ fn Model.changes_to(self, terms: [u32]) -> List<Change> {
   changes
 }
 
-fn Model.playbook(self) -> Playbook {
+fn TieModel.playbook(self) -> Playbook {
   var rules = Map<Text, Rule>()
   for number, topic in topics {
     fallbacks = [1, 2].map(place => Fallback {
@@ -156,13 +165,13 @@ fn Model.playbook(self) -> Playbook {
 }
 
 // The deal lists its terms backward, since only the order of the rules counts.
-fn Model.deal(self) -> Deal {
+fn TieModel.deal(self) -> Deal {
   terms = List.filled_by(topics.size, at => (topics[at], days(@present[at])))
   deal_of([[document("Main", terms.reversed())]])
 }
 
 // Returns the library's counterproposal, or in a deadlock, what would do if they moved.
-fn Model.asked(self) -> List<Change> {
+fn TieModel.asked(self) -> List<Change> {
   var by_topic = Map<Text, Leeway>()
   for number, topic in topics {
     match @stance[number] {
@@ -182,7 +191,7 @@ test "the changes are exactly the model's, with a stance or without" {
   for seed in 0..2000 {
     var rng = random.new(u64(seed))
     model = random_model(edit rng)
-    free = Model { ..model, stance: List.filled(topics.size, :free) }
+    free = TieModel { ..model, stance: List.filled(topics.size, :free) }
     usual = free.nearest()
     expect free.asked() == model.changes_to(usual)
 
