@@ -1,3 +1,7 @@
+import random
+import ./deals { Term }
+import ./models/maker { Maker, all_caps, annual_fees, long_periods, short_periods }
+import ./models/measures { Measures, known_periods }
 import ./samples { at_least, at_most, days, periods_between }
 
 const basis = Basis { annual_fees: 120_000, holidays: 0 }
@@ -49,4 +53,23 @@ test "a struck or unstated term is absent, but a disputed one isn't" {
   limits = Limits { absent: true }
   expect limits.allow(:stated(:struck), basis) and limits.allow(:unstated, basis)
   expect not limits.allow(:disputed, basis)
+}
+
+test "limits cover others as the model says, and then allow every term that the others do" {
+  holidays = each(0..3)
+  measures = Measures.new(annual_fees, holidays)
+  with_holidays = Basis { annual_fees, holidays: u8(holidays) }
+  var maker = Maker { rng: random.new(u64(holidays)), periods: each(short_periods, long_periods) }
+  terms = all_caps.map(cap => Term.cap(cap))
+    + known_periods().map(period => Term.period(period))
+    + [:struck, :choice("mutual")]
+  for _ in 0..2000 {
+    (wide, narrow) = (maker.any_limits(), maker.any_limits())
+    expect wide.covers(narrow, with_holidays) == measures.covers(wide, narrow)
+    if not wide.covers(narrow, with_holidays) { continue }
+
+    for term in terms {
+      expect measures.allows(wide, :stated(term)) or not measures.allows(narrow, :stated(term))
+    }
+  }
 }
