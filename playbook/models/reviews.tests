@@ -2,77 +2,110 @@
 // and that allow for holidays. Some have hidden fallbacks, no fees or a stance.
 
 import random
-import ../deals { Deal }
+import ../deals { Change, Deal }
 import ../files { read_deal, write_deal }
 import ../positions { Playbook }
-import ../review { Verdict, review }
+import ../review { Review, Verdict, review }
 import ../stances { Stance }
 import ./maker { Maker, annual_fees, long_periods, ruled_topics, short_periods }
 import ./measures { Measures }
 import ./review_model { ReviewModel, in_force, terms_in_force }
 
+// One review by the library, beside the model that it has to agree with.
+type Trial { model: read ReviewModel, playbook: Playbook, deal: read Deal, found: Review }
+
 // Returns the verdict, once all of the review has been checked.
 fn check(model: ReviewModel, deal: Deal) -> Verdict {
   playbook = Playbook.new(model.draft)
   found = review(playbook, deal, Stance.new(model.stance, playbook, deal))
+  trial = Trial { model, playbook, deal, found }
   if model.lacks_fees(deal) {
-    expect found.verdict == :refer and found.counterproposal is none
-    expect found.assessment.findings.is_empty() and found.assessment.referrals == [:no_fees]
+    trial.check_not_judged()
     return :refer
   }
 
-  present = terms_in_force(deal)
-  expect found.assessment.findings.map(
-    finding => (finding.topic, finding.effective, finding.standing)
-  ) == ruled_topics.map(topic => (topic, present[topic], model.standing(topic, present)))
-  expect found.assessment.clashes.size == model.clash_count(present)
-
-  var referrals = model.referrals(deal)
-  (against, fewest) = model.least_needed(present) else {
-    expect found.assessment.referrals == referrals + [:no_counterproposal]
-    expect found.verdict == :refer
-      and found.counterproposal is none
-      and found.if_they_moved.is_empty()
+  trial.check_findings()
+  (against, fewest) = model.least_needed(terms_in_force(deal)) else {
+    trial.check_no_counterproposal()
     return :refer
   }
-
-  expect (found.counterproposal is none) == (fewest == 0 or against > 0)
-  expect found.if_they_moved.is_empty() == (against == 0)
-  changes = found.counterproposal?.changes else found.if_they_moved
-  expect changes.size == fewest
 
   // What's sent to the other side is the file, so that's what has to pass.
-  amended = read_deal(write_deal(deal.amended(changes)))
-  proposed = terms_in_force(amended)
-  expect model.accepts(proposed)
+  amended = read_deal(write_deal(deal.amended(trial.changes())))
+  trial.check_least_is_asked(amended, against, fewest)
+  trial.check_verdict(amended, fewest)
+  trial.check_figures(amended, against)
+  trial.check_left_open(amended)
+  found.verdict
+}
 
-  stuck = model.topics_against(present, proposed)
-  expect stuck.size == against
-  for topic in stuck { referrals.push(:would_have_to_move(topic)) }
-  expect found.assessment.referrals == referrals
-  expect found.verdict
+fn Trial.changes(self) -> List<Change> { @found.counterproposal?.changes else @found.if_they_moved }
+
+// Lists the topics on which the amended deal goes against the stance.
+fn Trial.stuck(self, amended: Deal) -> List<Text> {
+  @model.topics_against(terms_in_force(@deal), terms_in_force(amended))
+}
+
+fn Trial.check_not_judged(self) {
+  expect @found.verdict == :refer and @found.counterproposal is none
+  expect @found.assessment.findings.is_empty() and @found.assessment.referrals == [:no_fees]
+}
+
+fn Trial.check_findings(self) {
+  present = terms_in_force(@deal)
+  findings = @found.assessment.findings
+  expect findings.map(finding => (finding.topic, finding.effective, finding.standing))
+    == ruled_topics.map(topic => (topic, present[topic], @model.standing(topic, present)))
+  expect @found.assessment.clashes.size == @model.clash_count(present)
+}
+
+fn Trial.check_no_counterproposal(self) {
+  expect @found.assessment.referrals == @model.referrals(@deal) + [:no_counterproposal]
+  expect @found.verdict == :refer and @found.counterproposal is none
+  expect @found.if_they_moved.is_empty()
+}
+
+// The changes mend the deal, against the stance on the fewest topics, and then in the fewest terms.
+fn Trial.check_least_is_asked(self, amended: Deal, against: Int, fewest: Int) {
+  expect (@found.counterproposal is none) == (fewest == 0 or against > 0)
+  expect @found.if_they_moved.is_empty() == (against == 0)
+  expect @model.accepts(terms_in_force(amended))
+  expect @stuck(amended).size == against and @changes().size == fewest
+}
+
+fn Trial.check_verdict(self, amended: Deal, fewest: Int) {
+  var referrals = @model.referrals(@deal)
+  for topic in @stuck(amended) { referrals.push(:would_have_to_move(topic)) }
+  expect @found.assessment.referrals == referrals
+  expect @found.verdict
     == if not referrals.is_empty() { :refer } else if fewest == 0 { :sign } else { :negotiate }
+}
 
-  // The changes that would be asked with no stance are kept, if no others fit better.
-  usual = review(playbook, deal).counterproposal?.changes else []
-  if not model.stance.is_empty()
-      and model.topics_against(present, terms_in_force(deal.amended(usual))).size == against {
-    expect changes == usual
-  } else {
-    for change in changes {
-      expect model.may_offer(deal, change)
-        and model.nearer_figure(deal, change.topic, proposed) is none
-    }
+// The changes that would be asked with no stance are kept, if no others fit better. Otherwise each
+// is a figure that may be offered, and no nearer one would have done.
+fn Trial.check_figures(self, amended: Deal, against: Int) {
+  usual = review(@playbook, @deal).counterproposal?.changes else []
+  if not @model.stance.is_empty() and @stuck(@deal.amended(usual)).size == against {
+    expect @changes() == usual
+    return
   }
 
-  for topic in ["audit", "address"] { expect in_force(amended, topic) == in_force(deal, topic) }
-  is_open = referrals.has(:uncovered("audit"))
-  if found.counterproposal is some(proposal) {
+  proposed = terms_in_force(amended)
+  for change in @changes() {
+    expect @model.may_offer(@deal, change)
+    expect @model.nearer_figure(@deal, change.topic, proposed) is none
+  }
+}
+
+// The topics with no rule stay as they were, and only one that isn't ignored stops the signing.
+fn Trial.check_left_open(self, amended: Deal) {
+  for topic in ["audit", "address"] { expect in_force(amended, topic) == in_force(@deal, topic) }
+  is_open = @model.referrals(@deal).has(:uncovered("audit"))
+  if @found.counterproposal is some(proposal) {
     expect proposal.left_open == if is_open { ["audit"] } else { [] }
   }
 
-  expect review(playbook, amended).verdict == if is_open { :refer } else { :sign }
-  found.verdict
+  expect review(@playbook, amended).verdict == if is_open { :refer } else { :sign }
 }
 
 test "reviews agree with the model where units differ" {
