@@ -3,7 +3,9 @@
 import cli
 import io
 import json
-import playbook { Deal, Playbook, Referral, RoundTo, Stance, Verdict }
+import playbook {
+  Deal, DealError, Playbook, PlaybookError, Referral, Review, RoundTo, Stance, StanceError, Verdict,
+}
 import system
 import ./report
 
@@ -29,6 +31,7 @@ Inputs is cli.Cli {
 
 type Failure { message: Text }
 
+const success_code: u8 = 0
 const failure_code: u8 = 2
 
 table exit_code(verdict: Verdict) -> u8 {
@@ -45,29 +48,28 @@ fn explain(error: json.Error) -> Text {
   json.Error { ..error, path }.public_message()
 }
 
+// `read` reads and parses one file. If it fails, the message says which file, and what's wrong.
+fn read_file<T>(
+  role: Str,
+  read: fn() -> T fails io.Error | json.Error | PlaybookError | DealError | StanceError,
+) -> T {
+  read() catch e {
+    message = match e {
+      io.Error(error) => "{error}"
+      json.Error(error) => "in the {role}: {explain(error)}"
+      else => "in the {role}: {e}"
+    }
+
+    fail Failure { message }
+  }
+}
+
 fn load(inputs: Inputs) -> (Playbook, Deal, Stance) {
-  book_json = io.read(inputs.playbook.path()) catch e { fail Failure { message: "{e}" } }
-  book = playbook.read_playbook(book_json) catch e {
-    reason = if e is json.Error(error) { explain(error) } else { "{e}" }
-    fail Failure { message: "in the playbook: {reason}" }
-  }
-
-  deal_json = io.reader_or_stdin(inputs.deal.path()).read_all() catch e {
-    fail Failure { message: "{e}" }
-  }
-
-  deal = playbook.read_deal(deal_json) catch e {
-    reason = if e is json.Error(error) { explain(error) } else { "{e}" }
-    fail Failure { message: "in the deal: {reason}" }
-  }
-
-  stance_file = inputs.stance else return (book, deal, Stance.free())
-  stance_json = io.read(stance_file.path()) catch e { fail Failure { message: "{e}" } }
-  stance = playbook.read_stance(stance_json, book, deal) catch e {
-    reason = if e is json.Error(error) { explain(error) } else { "{e}" }
-    fail Failure { message: "in the stance: {reason}" }
-  }
-
+  book = read_file("playbook", () => playbook.read_playbook(io.read(inputs.playbook.path())))
+  deal =
+    read_file("deal", () => playbook.read_deal(io.reader_or_stdin(inputs.deal.path()).read_all()))
+  file = inputs.stance else return (book, deal, Stance.free())
+  stance = read_file("stance", () => playbook.read_stance(io.read(file.path()), book, deal))
   (book, deal, stance)
 }
 
@@ -85,39 +87,33 @@ fn print_review(inputs: Inputs) -> u8 {
 fn print_counter(inputs: Inputs) -> u8 {
   (book, deal, stance) = load(inputs)
   review = playbook.review(book, deal, stance, inputs.round_to)
-  if review.counterproposal is none and review.verdict is :refer {
-    return io.report(
-      exit_code(:refer),
-      "playbook: there's no counterproposal, so refer the deal to counsel",
-    )
+  if review.counterproposal is some(proposal) {
+    print_deal(deal.amended(proposal.changes))
+  } else if review.verdict is :sign {
+    print_deal(deal)
   }
 
-  proposed = if review.counterproposal is some(proposal) {
-    deal.amended(proposal.changes)
-  } else {
-    deal
-  }
+  if review.verdict is not :refer { return success_code }
+  io.report(exit_code(:refer), "playbook: {system.unquoted_line(why_referred(review))}")
+}
 
-  written = playbook.write_deal(proposed) catch _ {
+fn print_deal(deal: Deal) {
+  written = playbook.write_deal(deal) catch _ {
     fail Failure { message: "a cap is nested too deeply to write" }
   }
 
   print("{written}\n")
+}
 
-  if review.counterproposal is some(proposal) and not proposal.is_complete() {
-    return io.report(
-      exit_code(:refer),
-      "playbook: the counterproposal is partial, so refer the rest to counsel",
-    )
+fn why_referred(review: Review) -> Text {
+  proposal =
+    review.counterproposal else return "there's no counterproposal, so refer the deal to counsel"
+  if not proposal.is_complete() {
+    return "the counterproposal is partial, so refer the rest to counsel"
   }
 
-  if review.verdict is not :refer { return exit_code(:sign) }
-
-  reasons = review.assessment.referrals.filter_map(referral => mended_reason(referral)).join(", ")
-  io.report(
-    exit_code(:refer),
-    "playbook: {system.unquoted_line(reasons)}, so refer the deal to counsel",
-  )
+  reasons = review.assessment.referrals.filter_map(referral => mended_reason(referral))
+  "{reasons.join(", ")}, so refer the deal to counsel"
 }
 
 // Only these referrals come with a complete counterproposal.
