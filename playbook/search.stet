@@ -35,18 +35,7 @@ pub fn cheapest(
   if possible.any(ways => ways.is_empty()) { return none }
 
   open = possible.filter(ways => not ways.any(way => way.is_empty()))
-  step_cost = 1 + Cost(drawbacks.count((_, drawback) => drawback is :loses_ties))
-  change_cost = step_cost * option_counts.sum()
-  last_resort_cost = change_cost * (option_counts.size + 1)
-  var search = Search {
-    option_counts,
-    drawbacks,
-    step_cost,
-    change_cost,
-    last_resort_cost,
-    cache_limit,
-  }
-
+  var search = Search.new(option_counts, drawbacks, cache_limit)
   plan = try search.solve(open, Cost.max_value())
 
   var chosen = List<Size>.filled(option_counts.size, 0)
@@ -57,6 +46,17 @@ pub fn cheapest(
 
 type Cost = i128
 
+// These let one number rank choices by their last resorts, then their changes, then their steps and
+// then their lost ties. Losing a tie costs 1, and each weight is more than a choice can have of all
+// the lighter ones.
+type Weights { step: Cost, change: Cost, last_resort: Cost }
+
+fn Weights.new(option_counts: [Size], drawbacks: Drawbacks) -> Weights {
+  step = 1 + Cost(drawbacks.count((_, drawback) => drawback is :loses_ties))
+  change = step * option_counts.sum()  // A topic has fewer steps than options.
+  Weights { step, change, last_resort: change * (option_counts.size + 1) }
+}
+
 // A topic that a plan doesn't name keeps option 0.
 type Plan { cost: Cost = 0, choices: List<(Size, Size)> = [] }
 
@@ -64,15 +64,24 @@ type Known = best(Plan) | at_least(Cost)
 
 type Search {
   option_counts: List<Size>,
-  drawbacks: Drawbacks = Map(),
-  // Losing a tie costs 1. Each of these is more than a choice can have of all the costs before it.
-  step_cost: Cost = 1,
-  change_cost: Cost,
-  last_resort_cost: Cost = 0,
+  drawbacks: Drawbacks,
+  weights: Weights,
   cache_limit: Int,
-  known: Map<List<Demand>, Known> = Map(),
-  known_demands: Int = 0,
-  dead_ends: Map<Size, Int> = Map(),  // how often none of a topic's options led to a plan
+  known: Map<List<Demand>, Known>,
+  known_demands: Int,
+  dead_ends: Map<Size, Int>,  // how often none of a topic's options led to a plan
+}
+
+fn Search.new(option_counts: [Size], drawbacks: Drawbacks, cache_limit: Int) -> Search {
+  Search {
+    option_counts,
+    drawbacks,
+    weights: Weights.new(option_counts, drawbacks),
+    cache_limit,
+    known: Map(),
+    known_demands: 0,
+    dead_ends: Map(),
+  }
 }
 
 // Starting the cache again at this size keeps it to a few hundred megabytes. It changes no answer.
@@ -91,9 +100,9 @@ fn Search.remember(edit self, group: List<Demand>, take known: Known) {
 fn Search.price(self, topic: Size, option: Size) -> Cost {
   if option == 0 { return 0 }
 
-  price = @change_cost + option * @step_cost
+  price = @weights.change + option * @weights.step
   match @drawbacks.get((topic, option)) {
-    some(:last_resort) => price + @last_resort_cost
+    some(:last_resort) => price + @weights.last_resort
     some(:loses_ties) => price + 1
     none => price
   }
@@ -153,27 +162,44 @@ fn Search.break_ties(edit self, take demands: List<Demand>, edit chosen: List<Si
   @dead_ends = Map()  // Settling topics in order leads to different ones.
   var groups = independent_groups(demands)
   while groups.pop() is some(group) {
+    // No option is lower than 0, so the first topic that could do better is the first that changes.
     topics = topics_in(group)
     at = topics.find_where(topic => chosen[topic] > 0) else continue
-    var left = group
-    for topic in topics[..at] {
-      left = after_choosing(left, topic, 0) else panic("the choice meets every demand")
-    }
-
-    first = topics[at]
-    cost = topics.sum(topic => @price(topic, chosen[topic]))
-    for option in 0..chosen[first] {
-      rest = after_choosing(copy left, first, option) else continue
-      plan = @solve(rest, cost + 1 - @price(first, option)) else continue
-      for topic in topics { chosen[topic] = 0 }
-      for (topic, its_option) in plan.choices { chosen[topic] = its_option }
-      chosen[first] = option
-      break
-    }
-
-    rest = after_choosing(left, first, chosen[first]) else panic("the choice meets every demand")
-    groups += independent_groups(rest)
+    left = after_settling(group, topics[..at], chosen)
+    @lower_first_topic(left, topics[at..], edit chosen)
+    groups += independent_groups(after_settling(left, [topics[at]], chosen))
   }
+}
+
+// Gives the first of the demands' topics its lowest option with which they cost no more in all, and
+// chooses again for the others if that changes it.
+fn Search.lower_first_topic(
+  edit self,
+  demands: List<Demand>,
+  topics: [Size],
+  edit chosen: List<Size>,
+) {
+  // A plan has to come in under its budget, so it takes one more than the cost to let in a tie.
+  budget = topics.sum(topic => @price(topic, chosen[topic])) + 1
+  first = topics[0]
+  for option in 0..chosen[first] {
+    rest = after_choosing(copy demands, first, option) else continue
+    plan = @solve(rest, budget - @price(first, option)) else continue
+    for topic in topics { chosen[topic] = 0 }
+    for (topic, its_option) in plan.choices { chosen[topic] = its_option }
+    chosen[first] = option
+    return
+  }
+}
+
+// Returns what's left to meet once these topics take their chosen options.
+fn after_settling(take demands: List<Demand>, topics: [Size], chosen: [Size]) -> List<Demand> {
+  for topic in topics {
+    demands =
+      after_choosing(demands, topic, chosen[topic]) else panic("the choice meets every demand")
+  }
+
+  demands
 }
 
 // These are in rising order.

@@ -26,11 +26,24 @@ fn meets(chosen: [Size], demands: [Demand]) -> Bool {
   demands.all(ways => ways.any(way => way.all(one => one.options.has(chosen[one.topic]))))
 }
 
-fn cost_of(chosen: [Size]) -> (Int, Int) { (chosen.count(option => option > 0), chosen.sum()) }
+// Counts the last resorts, the changes, the steps and the lost ties, which matter in that order.
+fn cost_of(chosen: [Size], drawbacks: Drawbacks) -> (Int, Int, Int, Int) {
+  var taken = List<Drawback>()
+  for topic, option in chosen {
+    if drawbacks.get((topic, option)) is some(drawback) { taken.push(drawback) }
+  }
+
+  (
+    taken.count(one => one is :last_resort),
+    chosen.count(option => option > 0),
+    chosen.sum(),
+    taken.count(one => one is :loses_ties),
+  )
+}
 
 // Lists compare item by item, so a tie goes to the lower option on the first topic that differs.
-fn first_cheapest(choices: [List<Size>]) -> List<Size>? {
-  choices.sorted().min_by(chosen => cost_of(chosen))
+fn first_cheapest(choices: [List<Size>], drawbacks: Drawbacks = Map()) -> List<Size>? {
+  choices.sorted().min_by(chosen => cost_of(chosen, drawbacks))
 }
 
 fn random_way(edit rng: random.Rng, topic_count: Size) -> Way {
@@ -48,23 +61,42 @@ fn random_way(edit rng: random.Rng, topic_count: Size) -> Way {
   way
 }
 
-test "the answer is the first of the cheapest of all choices" {
-  topic_count = 6
-  for seed in 0..300 {
-    var rng = random.new(u64(seed)), demands = List<Demand>()
-    for _ in 0..1 + rng.below(10) {
-      var ways = List<Way>()
-      for _ in 0..2 + rng.below(2) { ways.push(random_way(edit rng, topic_count)) }
-      demands.push(ways)
-    }
+fn random_demands(edit rng: random.Rng, topic_count: Size) -> List<Demand> {
+  var demands = List<Demand>()
+  for _ in 0..1 + rng.below(10) {
+    var ways = List<Way>()
+    for _ in 0..2 + rng.below(2) { ways.push(random_way(edit rng, topic_count)) }
+    demands.push(ways)
+  }
 
-    var choices = List<List<Size>>()
+  demands
+}
+
+fn random_drawbacks(edit rng: random.Rng, topic_count: Size) -> Drawbacks {
+  var drawbacks = Drawbacks()
+  for topic in 0..topic_count {
+    for option in 1..3 {
+      if Drawback.all.get(rng.below(3)) is some(drawback) { drawbacks[(topic, option)] = drawback }
+    }
+  }
+
+  drawbacks
+}
+
+test "the answer is the first of the cheapest of all choices, with drawbacks or without" {
+  topic_count = 6
+  for seed in 0..600 {
+    var rng = random.new(u64(seed)), choices = List<List<Size>>()
+    demands = random_demands(edit rng, topic_count)
     for code in 0..3.pow(topic_count) {
       chosen = List<Size>.filled_by(topic_count, topic => code / 3.pow(topic) % 3)
       if meets(chosen, demands) { choices.push(chosen) }
     }
 
-    expect cheapest(List<Size>.filled(topic_count, 3), demands) == first_cheapest(choices)
+    for drawbacks in [Drawbacks(), random_drawbacks(edit rng, topic_count)] {
+      expect cheapest(List<Size>.filled(topic_count, 3), demands, drawbacks: drawbacks)
+        == first_cheapest(choices, drawbacks)
+    }
   }
 }
 
@@ -127,17 +159,19 @@ test "a plan is found exactly when it's under the budget, whatever budgets came 
     demands.push([[need(a, [1])], [need(b, [1])]])
   }
 
-  for first_budget in 0..50 {
-    for budget in 0..50 {
-      var search = Search { option_counts: List.filled(6, 2), change_cost: 9, cache_limit: 100 }
+  fresh = Search.new(List<Size>.filled(6, 2), Map(), cache_limit: 100)
+  cost = 4 * fresh.price(0, 1)
+  for first_budget in 0..Int(cost) + 10 {
+    for budget in 0..Int(cost) + 10 {
+      var search = copy fresh
       _ = search.solve(demands, first_budget)
-      expect search.solve(demands, budget)?.cost == if budget > 40 { 40 } else { none }
+      expect search.solve(demands, budget)?.cost == if budget > cost { cost } else { none }
     }
   }
 }
 
 test "the cache starts again at its limit" {
-  var search = Search { option_counts: [2], change_cost: 2, cache_limit: 10 }
+  var search = Search.new([2], Map(), cache_limit: 10)
   for topic in 0..100 { search.remember([[[need(topic, [1])]]], :at_least(1)) }
   expect 1 <= search.known.size <= 11
 }
@@ -155,42 +189,4 @@ test "any number of changes beats a last resort, and a step beats any number of 
     == [1, 1, 0, 0]
   expect cheapest([2, 2, 2, 3], [[near, [need(2, [1]), need(3, [1])]]], drawbacks: losing)
     == [0, 0, 1, 1]
-}
-
-fn cost_with(chosen: [Size], drawbacks: Drawbacks) -> (Int, (Int, Int), Int) {
-  var taken = List<Drawback>()
-  for topic, option in chosen {
-    if drawbacks.get((topic, option)) is some(drawback) { taken.push(drawback) }
-  }
-
-  (taken.count(one => one is :last_resort), cost_of(chosen), taken.count(one => one is :loses_ties))
-}
-
-test "with drawbacks, the answer is the first of the cheapest of all choices" {
-  topic_count = 6
-  for seed in 0..600 {
-    var rng = random.new(u64(seed)), demands = List<Demand>(), drawbacks = Drawbacks()
-    for _ in 0..1 + rng.below(10) {
-      var ways = List<Way>()
-      for _ in 0..2 + rng.below(2) { ways.push(random_way(edit rng, topic_count)) }
-      demands.push(ways)
-    }
-
-    for topic in 0..topic_count {
-      for option in 1..3 {
-        if Drawback.all.get(rng.below(3)) is some(drawback) {
-          drawbacks[(topic, option)] = drawback
-        }
-      }
-    }
-
-    var choices = List<List<Size>>()
-    for code in 0..3.pow(topic_count) {
-      chosen = List<Size>.filled_by(topic_count, topic => code / 3.pow(topic) % 3)
-      if meets(chosen, demands) { choices.push(chosen) }
-    }
-
-    expect cheapest(List<Size>.filled(topic_count, 3), demands, drawbacks: drawbacks)
-      == choices.sorted().min_by(chosen => cost_with(chosen, drawbacks))
-  }
 }
