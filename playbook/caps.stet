@@ -94,10 +94,6 @@ pub proof fn shares_of_fees_are_never_rounded(count: u32, money: Money, fees: Mo
     == (100 * money.units <= count * fees.units)
 }
 
-pub proof fn no_amount_is_unlimited(money: Money, fees: Money) {
-  claim not Cap.unlimited.is_at_most(:amount(money), fees)
-}
-
 // No figure, however large, passes for an unlimited cap, and none is more than one.
 pub proof fn only_unlimited_is_unlimited(cap: Cap, fees: Money) {
   claim Cap.unlimited.is_at_most(cap, fees) == has_no_limit(cap)

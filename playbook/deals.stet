@@ -75,8 +75,6 @@ fn agreed_in(rank: [Document], topic: Str) -> Effective {
   if is_agreed { :stated(term) } else { :disputed }
 }
 
-pub fn Effective.is_absent(self) -> Bool { self is :unstated | :stated(:struck) }
-
 // Lists each topic that any document mentions, once, in order of precedence.
 pub fn Deal.topics(self) -> List<Text> {
   claim every rank in @ranks {

@@ -20,7 +20,7 @@ test "striking a clause doesn't bring back a lower document's" {
     [document("Order", [("notice", :struck)])],
     [document("Main", [("notice", days(90))])],
   ])
-  expect deal.effective("notice").is_absent()
+  expect deal.effective("notice") == :stated(:struck)
 }
 
 test "documents of equal rank have to agree" {
@@ -30,7 +30,7 @@ test "documents of equal rank have to agree" {
 
   b = document("B", [("notice", each(days(31), :struck))])
   expect deal_of([[a, silent, b], [a]]).effective("notice") == :disputed
-  expect not deal_of([[b, a]]).effective("notice").is_absent()
+  expect deal_of([[b, a]]).effective("notice") == :disputed
 }
 
 test "a higher document settles a dispute below it" {

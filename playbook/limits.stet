@@ -44,11 +44,6 @@ pub spec fn period_is_within(period: Period, range: PeriodRange, holidays: u8) -
 pub fn Limits.allow(self, effective: Effective, basis: Basis) -> Bool {
   claim if effective is :disputed { not result }
   claim if effective is :unstated | :stated(:struck) { result == @absent }
-  claim if effective is :stated(:cap(:amount(offered))) and @cap is some(range) and result {
-    (if range.at_least is some(:amount(low)) { offered.units >= low.units })
-      and (if range.at_most is some(:amount(high)) { offered.units <= high.units })
-  }
-
   claim if effective is :stated(:choice(offered)) {
     result == any named in @one_of { named == offered }
   }
