@@ -3,8 +3,8 @@
 import ./deals { Deal, Effective }
 import ./limits { Basis }
 import ./promises {
-  avoids, can_be_judged, can_be_signed, covers, holds, is_covered, is_for_counsel, is_outside,
-  needs_counsel, reaches,
+  avoids, can_be_judged, can_be_signed, holds, is_for_counsel, is_outside, is_provided_for,
+  needs_counsel, provides_for_every_topic, reaches,
 }
 import ./positions { Concession, Fallback, Playbook, Rule }
 
@@ -25,7 +25,7 @@ pub type Referral =
   | no_fees  // the playbook measures a cap by the annual fees, and they're 0
   | disputed(topic: Text)
   | red_line(topic: Text)
-  | uncovered(topic: Text)
+  | uncovered(topic: Text)  // it has no rule, and isn't ignored
   | no_counterproposal
   | would_have_to_move(topic: Text)  // no counterproposal fits the other side's stance
 
@@ -75,7 +75,7 @@ pub fn assess(playbook: Playbook, deal: Deal) -> Assessment {
     findings.push(Finding { topic, effective, standing })
   }
 
-  for topic in uncovered_topics(playbook, deal) { referrals.push(:uncovered(topic)) }
+  for topic in topics_with_no_rule(playbook, deal) { referrals.push(:uncovered(topic)) }
 
   clashes = playbook.never_together.filter(
     combination => combination.all(concession => is_conceded(concession, playbook, deal))
@@ -148,9 +148,12 @@ fn is_conceded(concession: Concession, playbook: Playbook, deal: Deal) -> Bool {
   }
 }
 
-pub fn uncovered_topics(playbook: Playbook, deal: Deal) -> List<Text> {
-  claim result.is_empty() == is_covered(playbook, deal)
-  claim every topic: Text { result.has(topic) == not covers(topic, playbook, deal) }
+// Lists the topics that a document names, and that the playbook neither has a rule for nor ignores.
+pub fn topics_with_no_rule(playbook: Playbook, deal: Deal) -> List<Text> {
+  claim result.is_empty() == provides_for_every_topic(playbook, deal)
+  claim every topic: Text {
+    result.has(topic) == not is_provided_for(topic, playbook, deal)
+  }
 
   deal.topics()
     .filter(topic => not playbook.rules.has(topic) and not playbook.ignored_topics.has(topic))

@@ -11,7 +11,7 @@ pub spec fn can_be_signed(playbook: Playbook, deal: Deal) -> Bool {
   can_be_judged(playbook, deal)
     and meets_every_rule(playbook, deal)
     and has_no_clash(playbook, deal)
-    and is_covered(playbook, deal)
+    and provides_for_every_topic(playbook, deal)
 }
 
 // The playbook's amounts and shares of fees mean something in this deal.
@@ -47,7 +47,7 @@ pub spec fn has_share_of_fees(cap: Cap) -> Bool {
 // The playbook can't settle this deal, whatever is proposed.
 pub spec fn needs_counsel(playbook: Playbook, deal: Deal) -> Bool {
   not can_be_judged(playbook, deal)
-    or not is_covered(playbook, deal)
+    or not provides_for_every_topic(playbook, deal)
     or any topic, rule in playbook.rules {
       is_for_counsel(topic, rule, deal, agreed_basis(playbook, deal))
     }
@@ -78,7 +78,7 @@ pub spec fn reaches(topic: Str, rule: Rule, count: Int, deal: Deal, basis: Basis
     or any at, fallback in rule.fallbacks { at < count and holds(topic, fallback, deal, basis) }
 }
 
-spec fn agreed_basis(playbook: Playbook, deal: Deal) -> Basis {
+pub spec fn agreed_basis(playbook: Playbook, deal: Deal) -> Basis {
   Basis { annual_fees: deal.annual_fees, holidays: playbook.max_holidays }
 }
 
@@ -148,11 +148,11 @@ pub spec fn has_no_clash(playbook: Playbook, deal: Deal) -> Bool {
 }
 
 // Each topic that a document mentions has a rule, or is ignored on purpose.
-pub spec fn is_covered(playbook: Playbook, deal: Deal) -> Bool {
-  every topic: Text { covers(topic, playbook, deal) }
+pub spec fn provides_for_every_topic(playbook: Playbook, deal: Deal) -> Bool {
+  every topic: Text { is_provided_for(topic, playbook, deal) }
 }
 
-pub spec fn covers(topic: Str, playbook: Playbook, deal: Deal) -> Bool {
+pub spec fn is_provided_for(topic: Str, playbook: Playbook, deal: Deal) -> Bool {
   playbook.rules.has(topic)
     or playbook.ignored_topics.has(topic)
     or deal.effective(topic) is :unstated

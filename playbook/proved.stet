@@ -9,7 +9,9 @@ import ./periods { Period, comparisons_hold_on_every_day }
 import ./positions {
   Combination, Concession, Draft, Fallback, Playbook, Rule, is_named, stands_for,
 }
-import ./promises { avoids, can_be_signed, counts_as, has_no_clash, has_share_of_fees, reaches }
+import ./promises {
+  agreed_basis, avoids, can_be_signed, counts_as, has_no_clash, has_share_of_fees, reaches,
+}
 import ./review { review }
 import ./stances { Stance }
 
@@ -33,7 +35,7 @@ pub proof fn an_overridden_term_rescues_nothing(
   require playbook.rules.has(topic), prevails(deal, topic, term, at)
 
   spec rule = playbook.rules[topic]
-  spec basis = Basis { annual_fees: deal.annual_fees, holidays: playbook.max_holidays }
+  spec basis = agreed_basis(playbook, deal)
   claim if can_be_signed(playbook, deal) {
     rule.preferred.allow(:stated(term), basis)
       or any fallback in rule.fallbacks { fallback.accepts.allow(:stated(term), basis) }
@@ -54,7 +56,7 @@ pub proof fn a_struck_protection_protects_nothing(
     fallback.requires.get(protection) is some(needed) and not needed.absent
   }
 
-  spec basis = Basis { annual_fees: deal.annual_fees, holidays: playbook.max_holidays }
+  spec basis = agreed_basis(playbook, deal)
   claim if can_be_signed(playbook, deal) {
     playbook.rules[topic].preferred.allow(deal.effective(topic), basis)
   }
@@ -69,7 +71,7 @@ spec fn does_better_than(name: Str, rule: Rule, effective: Effective, basis: Bas
 }
 
 spec fn does_better_than_one_of(names: Combination, playbook: Playbook, deal: Deal) -> Bool {
-  basis = Basis { annual_fees: deal.annual_fees, holidays: playbook.max_holidays }
+  basis = agreed_basis(playbook, deal)
   any named in names.entry_list() {
     playbook.rules.get(named.key) is some(rule)
       and does_better_than(named.value, rule, deal.effective(named.key), basis)
@@ -96,7 +98,7 @@ proof fn signing_does_better(names: Combination, at: Size, playbook: Playbook, d
 
   claim if has_no_clash(playbook, deal) { does_better_than_one_of(names, playbook, deal) }
 
-  spec basis = Basis { annual_fees: deal.annual_fees, holidays: playbook.max_holidays }
+  spec basis = agreed_basis(playbook, deal)
   prove every place, concession in playbook.never_together[at] {
     if avoids(concession, playbook, deal) { does_better_than_one_of(names, playbook, deal) }
   } by {
@@ -153,7 +155,7 @@ pub proof fn a_lower_cap_never_escapes_a_concession(
   require deal.effective(concession.topic) == :stated(:cap(offered))
   require offered.is_at_most(floor, deal.annual_fees)
 
-  spec basis = Basis { annual_fees: deal.annual_fees, holidays: playbook.max_holidays }
+  spec basis = agreed_basis(playbook, deal)
   claim avoids(concession, playbook, deal)
     == playbook.rules[concession.topic].preferred.allow(:stated(:cap(offered)), basis)
 }
@@ -248,7 +250,7 @@ pub proof fn a_counterproposal_takes_nothing_that_was_refused(
 ) {
   require stance.by_topic.has(topic)
 
-  spec basis = Basis { annual_fees: deal.annual_fees, holidays: playbook.max_holidays }
+  spec basis = agreed_basis(playbook, deal)
   claim if review(playbook, deal, stance) returns found
       and found.counterproposal is some(offered)
       and deal.amended(offered.changes) returns amended {

@@ -1,12 +1,13 @@
 // The verdict on a deal, and the counterproposal that goes with it.
 
-import ./assessment { Assessment, assess, basis_of, reason_not_to_judge, uncovered_topics }
+import ./assessment { Assessment, assess, basis_of, reason_not_to_judge, topics_with_no_rule }
 import ./caps { RoundTo }
 import ./counter
 import ./deals { Change, Deal }
 import ./positions { Playbook }
 import ./promises {
-  can_be_judged, can_be_signed, covers, fits, is_covered, is_rounding_of, needs_counsel,
+  can_be_judged, can_be_signed, fits, is_provided_for, is_rounding_of, needs_counsel,
+  provides_for_every_topic,
 }
 import ./rounding
 import ./stances { Stance }
@@ -15,7 +16,7 @@ pub type Verdict = sign | negotiate | refer
 
 pub data Counterproposal {
   changes: List<Change>,
-  left_open: List<Text>,  // topics that the playbook doesn't cover, so that it can't settle them
+  left_open: List<Text>,  // topics that have no rule, so that the playbook can't settle them
 }
 
 pub fn Counterproposal.is_complete(self) -> Bool { @left_open.is_empty() }
@@ -34,12 +35,12 @@ pub fn review(playbook: Playbook, deal: Deal, stance: Stance = Stance.free()) ->
   }
 
   claim if result.counterproposal is some(offered) {
-    offered.is_complete() == is_covered(playbook, deal)
+    offered.is_complete() == provides_for_every_topic(playbook, deal)
   }
 
   claim if result.counterproposal is some(offered) {
     every topic: Text {
-      offered.left_open.has(topic) == not covers(topic, playbook, deal)
+      offered.left_open.has(topic) == not is_provided_for(topic, playbook, deal)
     }
   }
 
@@ -66,7 +67,7 @@ pub fn review(playbook: Playbook, deal: Deal, stance: Stance = Stance.free()) ->
       and any change in result.if_they_moved { not fits(change, stance, playbook, deal) }
   }
 
-  claim if not result.if_they_moved.is_empty() and is_covered(playbook, deal) {
+  claim if not result.if_they_moved.is_empty() and provides_for_every_topic(playbook, deal) {
     can_be_signed(playbook, deal.amended(result.if_they_moved))
   }
 
@@ -96,7 +97,7 @@ pub fn review(playbook: Playbook, deal: Deal, stance: Stance = Stance.free()) ->
     return Review { verdict: :refer, assessment, counterproposal: none }
   }
 
-  proposal = Counterproposal { changes, left_open: uncovered_topics(playbook, deal) }
+  proposal = Counterproposal { changes, left_open: topics_with_no_rule(playbook, deal) }
   proposal.verify(playbook, deal)
 
   stuck = stance.topics_against(changes, basis_of(playbook, deal))
