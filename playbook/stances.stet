@@ -52,5 +52,7 @@ pub fn Stance.rules_out(self, change: Change, basis: Basis) -> Bool {
 
 // Lists the topics on which these changes go against the stance, in their order.
 pub fn Stance.topics_against(self, changes: [Change], basis: Basis) -> List<Text> {
+  claim result.is_empty() == every change in changes { not @rules_out(change, basis) }
+
   changes.filter(change => @rules_out(change, basis)).map(change => change.topic)
 }
