@@ -8,6 +8,9 @@ code=0
 test "$code" = 1
 grep -qx 'Verdict: negotiate' report
 
+# README.md shows that whole report.
+sed -n '/^```report$/,/^```$/p' "$examples/../README.md" | sed '1d;$d' | diff - report
+
 "$PROGRAM" counter "$examples/playbook.json" "$examples/deal.json" > proposed.json
 "$PROGRAM" review "$examples/playbook.json" proposed.json > report
 grep -qx 'Verdict: sign' report
