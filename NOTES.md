@@ -42,7 +42,7 @@ These are the ones that neither SPEC.md nor README.md gives.
 ### Counterproposals
 - Before any rounding, a counterproposal offers only the playbook's own figures, the stance's, a period's equivalent in days, or a disputing document's term. On a topic whose limits, mine and theirs together, use business days at both ends, it may also offer a period's equivalent in business days.
 - On each topic, the offers that gain something are ranked by nearness, and each rank is one of README.md's steps. A period's nearness goes by the midpoint of its shortest and longest lengths. Moving a cap or a period is nearer than striking it.
-- If nothing needs changing but a topic with no rule, there's no counterproposal.
+- If a deal's only fault is a topic with no rule, there's no counterproposal, not even a partial one.
 
 ### Stances
 - Their figures are ranked along with mine, and fitting the stance counts as a gain. A figure that the stance rules out still counts in the ranks. Of two sets of changes that are as near, the one with fewer of their figures wins.

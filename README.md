@@ -99,7 +99,7 @@ Both commands exit with 2 for an error, such as a mistake in a file or an option
 | No change would satisfy the playbook, or none that the other side will agree to. | none |
 | The deal is in another currency, or lacks the fees that the playbook's caps need. Nothing in it is judged. | none |
 
-For a referred deal, `counter` still prints the amended deal if there's a counterproposal. It adds one line on standard error, which says that the counterproposal is partial or missing, or else names the red lines and disputes.
+If several of those apply, the lowest row decides the counterproposal. For a referred deal, `counter` still prints the amended deal if there's a counterproposal. It adds one line on standard error, which says that the counterproposal is partial or missing, or else names the red lines and disputes.
 
 ## Writing the files
 The files are JSON, and examples/ has one of each kind. A misspelled field is an error. An error within a topic names that topic, but a file that isn't JSON at all gives the error's position instead.
@@ -232,7 +232,7 @@ The proofs are about the library's answers, whenever it gives one, and about one
 
 **Referring**
 - A deal is referred for a term beyond a red line, and for a dispute or a missing rule on a topic that isn't ignored.
-- A deal in another currency, or without the fees that it needs, is referred with nothing judged.
+- A deal in another currency, or without the fees that it needs, is referred with nothing judged and no counterproposal.
 - Any other deal is referred only if the search found no counterproposal, or none that fits the stance.
 - Unless it meets an error, either command exits with 3 exactly when the review that it runs refers the deal.
 
